@@ -1,0 +1,95 @@
+// Marks on the crust, and the straight cuts between them.
+//
+// The pizza's center is (0, 0), and y grows downward, as in SVG. Positions are whole numbers, so
+// that no rounding can decide which side of a cut a topping is on. A unit prints as 1/12 mm.
+import math { tau }
+
+pub const pizza_radius = 1000
+
+pub type Coordinate = Int where -pizza_radius <= it <= pizza_radius
+pub type MarkCount = Int where 6 <= it <= 24
+pub type CutCount = Int where 2 <= it <= 4
+
+pub data Point { x: Coordinate, y: Coordinate }
+pub data Mark { number: Int, at: Point }
+
+// A cut is always written from its lower-numbered mark, so that it has only one spelling.
+pub data Cut { from: Mark, to: Mark } where from.number < to.number
+
+pub const center = Point { x: 0, y: 0 }
+
+pub fn Point.squared_distance(self, other: Point) -> Int {
+  (@x - other.x) * (@x - other.x) + (@y - other.y) * (@y - other.y)
+}
+
+// Returns evenly spaced marks, numbered like a clock's face: clockwise, with the highest on top.
+pub fn marks_around(count: MarkCount) -> List<Mark> {
+  List.filled_by(count, index => {
+    angle = tau * F64(index + 1) / F64(count)
+    Mark { number: index + 1, at: Point { x: on_crust(angle.sin()), y: on_crust(-angle.cos()) } }
+  })
+}
+
+fn on_crust(fraction: F64) -> Coordinate {
+  rounded = (fraction * F64(pizza_radius)).round()
+  rounded.to_int(-pizza_radius, pizza_radius) else panic("a sine is between -1 and 1")
+}
+
+pub fn all_cuts(marks: [Mark]) -> List<Cut> {
+  claim every cut: Cut {
+    if marks.has(cut.from) and marks.has(cut.to) { result.has(cut) }
+  }
+
+  var cuts = List<Cut>()
+  for first, from in marks {
+    invariant every cut: Cut {
+      if marks[..first].has(cut.from) and marks.has(cut.to) { cuts.has(cut) }
+    }
+
+    for second, to in marks {
+      invariant every cut: Cut {
+        if marks[..first].has(cut.from) and marks.has(cut.to) { cuts.has(cut) }
+      }
+
+      invariant every cut: Cut {
+        if cut.from == from and marks[..second].has(cut.to) { cuts.has(cut) }
+      }
+
+      if from.number < to.number { cuts.push(Cut { from, to }) }
+    }
+  }
+
+  cuts
+}
+
+// Returns the point's distance from the cut, times the cut's length. It's positive to the right of
+// someone who walks along the cut, and negative to their left.
+pub fn Cut.offset(self, point: Point) -> Int {
+  (@to.at.x - @from.at.x) * (point.y - @from.at.y)
+    - (@to.at.y - @from.at.y) * (point.x - @from.at.x)
+}
+
+pub fn Cut.has_on_right(self, point: Point) -> Bool { @offset(point) > 0 }
+
+// Whether the cut stays more than `distance` away from the point.
+pub fn Cut.misses(self, point: Point, distance: u8) -> Bool {
+  offset = @offset(point)
+  offset * offset > Int(distance) * Int(distance) * @from.at.squared_distance(@to.at)
+}
+
+// Two cuts that only meet at a mark don't cross.
+pub fn Cut.crosses(self, other: Cut) -> Bool {
+  @from.number < other.from.number < @to.number < other.to.number
+    or other.from.number < @from.number < other.to.number < @to.number
+}
+
+// Each cut adds a piece, and one more for each earlier cut that it crosses. Where three cuts cross
+// at one point, this counts the crumb that a real knife would leave between them.
+pub fn piece_count(cuts: [Cut]) -> Int {
+  var count = 1
+  for index, cut in cuts {
+    count += 1 + cuts[..index].count(earlier => cut.crosses(earlier))
+  }
+
+  count
+}
