@@ -1,5 +1,5 @@
 // A pizza with its toppings, and what it takes for a set of cuts to solve it.
-import ./geometry { Cut, Mark, Point, center, piece_count }
+import ./geometry { Cut, Mark, Point, all_cuts, center, piece_count }
 
 pub const cheese_radius = 860
 
@@ -62,4 +62,15 @@ pub fn Pizza.is_solved_by(self, cuts: [Cut]) -> Bool {
     and cuts.all(cut => @is_clear(cut, topping_radius + pencil_room))
     and @is_shared_fairly(cuts)
     and @toppings.size == piece_count(cuts) * @share.size  // No piece is bare.
+}
+
+// The generous standard, which every other set of cuts has to fail. It forgives a cut that grazes a
+// topping, and a bare piece, which may be a crumb that a pencil line would hide.
+pub fn Pizza.seems_solved_by(self, cuts: [Cut]) -> Bool {
+  @is_shared_fairly(cuts) and cuts.all(cut => @is_clear(cut, core_radius))
+}
+
+// Returns the cuts that a solver might try, which don't plainly go through a topping.
+pub fn Pizza.open_cuts(self) -> List<Cut> {
+  all_cuts(@marks).filter(cut => @is_clear(cut, core_radius))
 }

@@ -29,3 +29,8 @@ test "toppings may not touch each other or the crust" {
   expect four_olives(each(67, 561)).is_tidy()
   expect not four_olives(each(66, 562)).is_tidy()
 }
+
+test "cuts that graze toppings seem to work, and cuts through their middles don't" {
+  expect four_olives(37).seems_solved_by(quartering_cuts())
+  expect not four_olives(36).seems_solved_by(quartering_cuts())
+}
