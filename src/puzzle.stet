@@ -1,12 +1,23 @@
 // A pizza that's known to have exactly one answer. Only `Puzzle.checked` can make one, and it tries
 // every set of cuts, so the code that proposes pizzas doesn't have to be trusted.
 import ./geometry { Cut }
-import ./pizza { Pizza }
+import ./pizza { Kind, Pizza }
 
 pub type Puzzle { pub readonly pizza: Pizza, pub readonly answer: List<Cut> }
   claim @pizza.is_tidy()
   claim @pizza.is_solved_by(@answer)
-  claim not has_rival(@pizza, @answer, [], @pizza.open_cuts(), @answer.size)
+  // Any cuts between the marks that even seem to work, in any order, are the answer's cuts.
+  claim every attempt: List<Cut> {
+    if attempt.size <= @answer.size
+        and joins_marks(@pizza, attempt)
+        and @pizza.seems_solved_by(attempt) {
+      same_cuts(attempt, @answer)
+    }
+  }
+
+spec fn joins_marks(pizza: Pizza, cuts: [Cut]) -> Bool {
+  every cut in cuts { pizza.marks.has(cut.from) and pizza.marks.has(cut.to) }
+}
 
 pub fn Puzzle.checked(take pizza: Pizza, take answer: List<Cut>) -> Puzzle? {
   if not pizza.is_tidy() or not pizza.is_solved_by(answer) { return none }
@@ -21,10 +32,52 @@ pub fn same_cuts(first: [Cut], second: [Cut]) -> Bool {
 // Whether `chosen`, with up to `room` more cuts from `rest`, seems to work without being the
 // answer.
 fn has_rival(pizza: Pizza, answer: [Cut], chosen: [Cut], rest: [Cut], room: Size) -> Bool {
+  claim every attempt: List<Cut> {
+    if not result and can_become(chosen, rest, room, attempt) and pizza.seems_solved_by(attempt) {
+      same_cuts(attempt, answer)
+    }
+  } by {
+    order_is_ignored(pizza, attempt, chosen)
+    no_branch_is_missed(chosen, rest, room, attempt)
+  }
+
   if room == 0 or rest.is_empty() {
     return pizza.seems_solved_by(chosen) and not same_cuts(chosen, answer)
   }
 
   has_rival(pizza, answer, chosen + [rest[0]], rest[1..], room - 1)
     or has_rival(pizza, answer, chosen, rest[1..], room)
+}
+
+// Whether `attempt` is `chosen` and up to `room` more cuts from `rest`.
+spec fn can_become(chosen: [Cut], rest: [Cut], room: Int, attempt: [Cut]) -> Bool {
+  every cut in chosen { attempt.has(cut) }
+    and every cut in attempt { chosen.has(cut) or rest.has(cut) }
+    and attempt.count(cut => not chosen.has(cut)) <= room
+}
+
+proof fn no_branch_is_missed(chosen: [Cut], rest: [Cut], room: Int, attempt: [Cut]) {
+  claim if can_become(chosen, rest, room, attempt) {
+    if room == 0 or rest.is_empty() {
+      every cut in attempt { chosen.has(cut) }
+    } else {
+      can_become(chosen + [rest[0]], rest[1..], room - 1, attempt)
+        or can_become(chosen, rest[1..], room, attempt)
+    }
+  }
+}
+
+proof fn order_is_ignored(pizza: Pizza, first: [Cut], second: [Cut]) {
+  claim if same_cuts(first, second) and pizza.seems_solved_by(first) {
+    pizza.seems_solved_by(second)
+  }
+
+  if same_cuts(first, second) {
+    prove every topping in pizza.toppings {
+      every kind: Kind {
+        pizza.count_in_piece(first, topping.at, kind)
+          == pizza.count_in_piece(second, topping.at, kind)
+      }
+    }
+  }
 }
