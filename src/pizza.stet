@@ -15,7 +15,7 @@ pub const pencil_room = 18
 pub type Kind = pepperoni | mushroom | olive | pepper | basil | pineapple
 
 // The toppings that every piece must have. A kind may be listed more than once.
-pub type Share = List<Kind> where it.size > 0
+pub type Share = List<Kind> where 1 <= it.size <= 5
 
 pub data Topping { kind: Kind, at: Point }
 pub data Pizza { marks: List<Mark>, toppings: List<Topping>, share: Share }
