@@ -80,3 +80,12 @@ fn extent(coordinates: [F64]) -> (Int, Int) {
 
   (low, high)
 }
+
+// Moves a topping to another spot in the same piece, if one can be found.
+pub fn Layout.move_topping(edit self, index: Size, edit rng: Rng) {
+  topping = @pizza.toppings.remove(index)
+  piece =
+    @pieces.first_where(piece => piece.holds(topping.at)) else panic("every topping is on a piece")
+  at = @roomy_spot(piece, edit rng) else topping.at
+  @pizza.toppings.insert(index, Topping { ..topping, at })
+}

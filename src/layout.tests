@@ -27,3 +27,14 @@ test "a piece may hold a small share and be too thin for a large one" {
   expect scatter(marks_around(12), cuts, [:olive], edit rng) is not none
   expect scatter(marks_around(12), cuts, List.filled(5, Kind.olive), edit rng) is none
 }
+
+test "moving toppings keeps the answer" (seed: u32, moves: List<u8>) {
+  var rng = random.new(seed)
+  cuts = cuts_between([(3, 9), (5, 12)])
+  var layout =
+    scatter(marks_around(12), cuts, [:olive, :basil], edit rng) else panic("there's room")
+  for move in moves {
+    layout.move_topping(move % 8, edit rng)
+    expect layout.pizza.is_tidy() and layout.pizza.is_solved_by(cuts)
+  }
+}
