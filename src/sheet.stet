@@ -1,0 +1,52 @@
+// What the mat and the key have in common: an A4 sheet on its side, with a title and a footer.
+import markup
+import ./art
+import ./geometry { CutCount }
+import ./maker { Order }
+import ./pizza { Kind, Share }
+
+// Returns a whole SVG file. The text in `content` belongs on the left, from x = 220 to 1080.
+pub fn svg(order: Order, content: Html) -> Text {
+  count = count_word(order.cuts)
+  toppings = order.share.map(kind => kind.name).join(" ")
+  page: Html = """
+    <svg xmlns="http://www.w3.org/2000/svg" width="297mm" height="210mm" viewBox="0 0 3564 2520" font-family="Georgia, 'Times New Roman', serif" fill="#3b2a20" stroke-linecap="round" stroke-linejoin="round">
+    <rect width="3564" height="2520" fill="#fff"/>
+    <g fill="none" stroke-width="24" stroke-linecap="butt" stroke-linejoin="miter">
+    <rect x="78" y="72" width="3408" height="2376" stroke="#f6d3cc"/>
+    <rect x="78" y="72" width="3408" height="2376" stroke="#c9372c" stroke-dasharray="24" stroke-dashoffset="12"/>
+    </g>
+    <g font-weight="bold" fill="#c9372c">
+    <text x="220" y="370" font-size="124">{count} Straight</text>
+    <text x="220" y="540" font-size="172">Pizza Cuts</text>
+    </g>
+    {content}
+    <g font-size="34" fill="#85756a">
+    <text x="220" y="2290">Seed {order.seed}, {order.cuts} cuts, {order.marks} marks</text>
+    <text x="220" y="2336">{toppings}</text>
+    </g>
+    </svg>
+
+    """
+  page.xml()
+}
+
+table count_word(cuts: CutCount) -> Str {
+  2 => "Two"
+  3 => "Three"
+  4 => "Four"
+}
+
+// Lists a share, with a row for each kind of topping, from `top` down.
+pub fn legend(share: Share, top: Int) -> List<Html> {
+  var rows = List<Html>()
+  for row, kind in Kind.all.filter(kind => share.has(kind)) {
+    rows.push("""
+      <g transform="translate(290 {top + 160 * row})">{art.icon(kind)}
+      <text x="110" y="22" font-size="68">{share.count(wanted => wanted == kind)} × {kind.name}</text></g>
+
+      """)
+  }
+
+  rows
+}
