@@ -16,7 +16,10 @@ const hopeless_rivals = 2000
 
 pub data Order { seed: u32, cuts: CutCount, marks: MarkCount, share: Share }
 
-pub type NoPuzzle = pieces_too_thin | too_many_answers
+pub table NoPuzzle | message: LogLine {
+  pieces_too_thin  | "every layout tried had a piece too thin for its toppings; try fewer cuts or toppings, or more marks"
+  too_many_answers | "every layout tried had a second answer; try fewer marks or more toppings"
+}
 
 pub fn make(order: Order) -> Puzzle {
   claim if succeeds {

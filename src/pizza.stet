@@ -12,10 +12,12 @@ pub const core_radius = 36
 // The answer's cuts leave this much room beside every topping, for a pencil that's a little off.
 pub const pencil_room = 18
 
+pub const max_share = 5
+
 pub type Kind = pepperoni | mushroom | olive | pepper | basil | pineapple
 
 // The toppings that every piece must have. A kind may be listed more than once.
-pub type Share = List<Kind> where 1 <= it.size <= 5
+pub type Share = List<Kind> where 1 <= it.size <= max_share
 
 pub data Topping { kind: Kind, at: Point }
 pub data Pizza { marks: List<Mark>, toppings: List<Topping>, share: Share }
