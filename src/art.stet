@@ -3,12 +3,22 @@ import markup
 import math { tau }
 import ./geometry { Mark, pizza_radius }
 import ./pieces { Vector }
-import ./pizza { Kind, Topping, cheese_radius }
+import ./pizza { Kind, Pizza, Topping, cheese_radius }
 
 pub fn translate(to: Vector) -> Text { "translate({to.x.to_fixed(1)} {to.y.to_fixed(1)})" }
 
 pub fn points(outline: [Vector]) -> Text {
   outline.map(corner => "{corner.x.to_fixed(1)},{corner.y.to_fixed(1)}").join(" ")
+}
+
+pub fn whole(pizza: Pizza) -> Html {
+  // Toppings were placed a piece at a time, and a mat's file mustn't list them that way.
+  toppings = pizza.toppings.sorted_by(placed => (placed.at.y, placed.at.x))
+  """
+    {base()}
+    {toppings.map(placed => topping(placed))}
+    {pizza.marks.map(shown => mark(shown))}
+    """
 }
 
 // The crust, the sauce and the cheese. The cheese is plain, so that nothing on it can be mistaken
@@ -80,13 +90,15 @@ pub fn icon(kind: Kind) -> Html {
 }
 
 // The dot that a ruler is lined up with, and its number.
-pub fn mark(shown: Mark) -> Html {
+fn mark(shown: Mark) -> Html {
   """
     <circle class="mark" cx="{shown.at.x}" cy="{shown.at.y}" r="17" stroke="#fff" stroke-width="7"/>
-    {number(shown.number, Vector.of(shown.at).times(1.08))}
+    {number(shown.number, beside(shown))}
 
     """
 }
+
+pub fn beside(shown: Mark) -> Vector { Vector.of(shown.at).times(1.08) }
 
 pub fn number(value: Int, at: Vector) -> Html {
   """

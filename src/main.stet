@@ -1,6 +1,7 @@
 import cli
 import io
 import ./geometry { CutCount, MarkCount }
+import ./key
 import ./maker { NoPuzzle, Order }
 import ./mat
 import ./pizza { Kind, Share, max_share }
@@ -15,9 +16,12 @@ data Options {
   marks: MarkCount = 16,  // how many marks on the crust
   seed: u32?,             // the number on a mat, to make it again (default: a new puzzle)
   out: cli.File?,         // save the mat here, and don't print it
+  key: cli.File?,         // save the answer key here
 } where toppings.size <= max_share, "a piece can have at most 5 toppings"
 
 Options is cli.Cli { toppings as "TOPPING", out as "-o --out" }
+
+type KeyWouldReplaceMat {}
 
 fn run(options: Options) {
   order = Order {
@@ -29,6 +33,15 @@ fn run(options: Options) {
 
   puzzle = maker.make(order)
   io.save_or_print(options.out?.path(), add => add(mat.svg(order, puzzle.pizza)))
+
+  key_path = options.key?.path() else return
+
+  // Two names can only be compared once their file exists, so this comes after the mat is saved.
+  if options.out?.path() is some(mat_path) and io.is_same_file(mat_path, key_path) {
+    fail KeyWouldReplaceMat {}
+  }
+
+  io.save_or_print(key_path, add => add(key.svg(order, puzzle)))
 }
 
 fn main() -> u8 {
@@ -36,6 +49,8 @@ fn main() -> u8 {
   run(options) catch e {
     return match e {
       NoPuzzle(reason) => io.report(1, "pizza-cuts: {reason.message}")
+      KeyWouldReplaceMat(_) =>
+        io.report(2, "pizza-cuts: --out and --key are the same file, so only the mat was saved")
       io.Error(reason) => io.report(3, "pizza-cuts: {reason}")
     }
   }

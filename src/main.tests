@@ -47,3 +47,19 @@ test "nothing is saved when no puzzle is found" with scenarios {
     expect read_file("mat.svg") is none
   })
 }
+
+test "the key is saved beside the mat, which shows no cuts" with scenarios {
+  with_tool(() => {
+    expect run_command("--seed 7 -o mat.svg --key key.svg") == CommandResult {}
+    expect read_file("key.svg")?.count("<line ") == 3
+    expect read_file("mat.svg")?.count("<line ") == 0
+    expect read_file("mat.svg") == run_command("--seed 7").stdout
+  })
+}
+
+test "the key never replaces the mat" with scenarios {
+  with_tool(() => {
+    expect run_command("--seed 7 -o mat.svg --key ./mat.svg").exit_code == 2
+    expect read_file("mat.svg") == run_command("--seed 7").stdout
+  })
+}

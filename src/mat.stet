@@ -5,8 +5,6 @@ import ./pizza { Pizza }
 import ./sheet
 
 pub fn svg(order: Order, pizza: Pizza) -> Text {
-  // Toppings were placed a piece at a time, and the file mustn't list them that way.
-  toppings = pizza.toppings.sorted_by(topping => (topping.at.y, topping.at.x))
   sheet.svg(order, """
     <g font-size="58">
     <text x="220" y="670" font-style="italic">Grab a pencil and a menu!</text>
@@ -18,9 +16,7 @@ pub fn svg(order: Order, pizza: Pizza) -> Text {
     </g>
     {sheet.legend(order.share, 1420)}
     <g transform="translate(2290 1260)">
-    {art.base()}
-    {toppings.map(topping => art.topping(topping))}
-    {pizza.marks.map(mark => art.mark(mark))}
+    {art.whole(pizza)}
     </g>
     """)
 }

@@ -7,8 +7,10 @@ expect_count() {
   [ "$count" -eq "$1" ] || { echo "expected $1 of $2 in $3, but found $count"; exit 1; }
 }
 
-"$PROGRAM" --seed 7 > mat.svg
+"$PROGRAM" --seed 7 --key key.svg > mat.svg
 expect_count 16 mark mat.svg
+slices=$(grep -c 'class="slice"' key.svg)
+for kind in pepperoni mushroom olive; do expect_count "$slices" "$kind" mat.svg; done
 
 code=0
 "$PROGRAM" --seed 7 --out mat.svg/inside.svg 2> err || code=$?
