@@ -89,3 +89,8 @@ pub fn Layout.move_topping(edit self, index: Size, edit rng: Rng) {
   at = @roomy_spot(piece, edit rng) else topping.at
   @pizza.toppings.insert(index, Topping { ..topping, at })
 }
+
+pub fn Layout.largest_area(self) -> F64 {
+  largest = @pieces.max_by(piece => piece.area()) else panic("a pizza has a piece")
+  largest.area()
+}

@@ -13,7 +13,7 @@ const usual_share: Share = [:pepperoni, :mushroom, :olive]
 data Options {
   toppings: List<Kind>,   // what each piece needs (default: pepperoni mushroom olive)
   cuts: CutCount = 3,     // how many cuts
-  marks: MarkCount = 16,  // how many marks on the crust
+  marks: MarkCount = 18,  // how many marks on the crust
   seed: u32?,             // the number on a mat, to make it again (default: a new puzzle)
   out: cli.File?,         // save the mat here, and don't print it
   key: cli.File?,         // save the answer key here

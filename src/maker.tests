@@ -63,7 +63,7 @@ fn expect_one_answer(order: Order) {
 }
 
 test "a diner finds the three cuts of the answer, and no others" (seed: u32) {
-  expect_one_answer(Order { seed, cuts: 3, marks: 16, share: [:pepperoni, :mushroom, :olive] })
+  expect_one_answer(Order { seed, cuts: 3, marks: 18, share: [:pepperoni, :mushroom, :olive] })
 }
 
 test "the same goes for two cuts and a repeated topping" (seed: u32) {
@@ -93,4 +93,22 @@ test "an order that can't be met says why" {
   }) fails :pieces_too_thin
 
   expect make(Order { seed: 1, cuts: 2, marks: 24, share: [:olive] }) fails :too_many_answers
+}
+
+test "the usual puzzles vary, and have plenty of clear cuts that are wrong" {
+  var piece_counts = Set<Int>()
+  for seed in 0..12 {
+    puzzle =
+      make(Order { seed: u32(seed), cuts: 3, marks: 18, share: [:pepperoni, :mushroom, :olive] })
+    _ = piece_counts.add(piece_count(puzzle.answer))
+    toppings = puzzle.pizza.toppings
+    tempting = puzzle.pizza.open_cuts().count(cut => {
+      on_right = toppings.count(topping => cut.has_on_right(topping.at))
+      puzzle.pizza.is_clear(cut, 66) and 3 <= on_right <= toppings.size - 3
+    })
+
+    expect tempting >= 2 * puzzle.answer.size
+  }
+
+  expect piece_counts == Set.of([6, 7])
 }

@@ -8,7 +8,7 @@ expect_count() {
 }
 
 "$PROGRAM" --seed 7 --key key.svg > mat.svg
-expect_count 16 mark mat.svg
+expect_count 18 mark mat.svg
 slices=$(grep -c 'class="slice"' key.svg)
 for kind in pepperoni mushroom olive; do expect_count "$slices" "$kind" mat.svg; done
 
