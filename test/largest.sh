@@ -1,0 +1,15 @@
+#!/bin/sh
+# The largest orders: the most sets of cuts to try, and the most toppings that find room.
+set -eu
+
+"$PROGRAM" --seed 1 --cuts 4 --marks 24 --out mat.svg --key key.svg olive
+[ "$(grep -c 'Cut from' key.svg)" -eq 4 ]
+
+"$PROGRAM" --seed 1 --marks 24 --out mat.svg pepperoni mushroom pepper basil pineapple
+[ "$(grep -c 'class="pineapple"' mat.svg)" -eq 6 ]
+
+# With everything at its limit, the search finds no room, and says so.
+code=0
+"$PROGRAM" --seed 1 --cuts 4 --marks 24 olive basil pepper mushroom pineapple 2> err || code=$?
+[ "$code" -eq 1 ]
+grep -q 'too thin' err
