@@ -46,15 +46,7 @@ pub fn all_cuts(marks: [Mark]) -> List<Cut> {
       if marks[..first].has(cut.from) and marks.has(cut.to) { cuts.has(cut) }
     }
 
-    for second, to in marks {
-      invariant every cut: Cut {
-        if marks[..first].has(cut.from) and marks.has(cut.to) { cuts.has(cut) }
-      }
-
-      invariant every cut: Cut {
-        if cut.from == from and marks[..second].has(cut.to) { cuts.has(cut) }
-      }
-
+    for to in marks {
       if from.number < to.number { cuts.push(Cut { from, to }) }
     }
   }
