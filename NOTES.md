@@ -4,7 +4,8 @@
 - How many is "a few" cuts, and how many marks are there? The title says three cuts, so that's the
   default. The command takes 2 to 4 cuts and 6 to 24 marks. It tries every set of cuts before it
   prints a puzzle, and each further cut would make that some 40 times slower.
-- What are "the required toppings"? Every piece gets the same share, which the user chooses.
+- What are "the required toppings"? Every piece gets the same share, which the user chooses. It has
+  at most five toppings, which already crowds a pizza with three cuts.
 - Does "only one set of cuts works" cover sets with more cuts than the mat asks for? It's taken not
   to. It does cover sets with fewer.
 
@@ -16,3 +17,14 @@
 4. Every topping lies whole on the cheese, clear of the others. No piece is too thin for its share.
 5. The mat doesn't give the answer away.
 6. The key shows the pizza that's on my mat, with the answer's slices pulled apart.
+
+## Other rules that a user would notice
+- On A4, the answer's cuts miss every topping by at least 1.5 mm.
+- A rival only counts as spoiled if a piece that has toppings has the wrong ones, or if a cut passes
+  within 3 mm of a topping's center.
+- The answer leaves at least twice as many pieces as it has cuts. Its cuts may share a mark, but no
+  three of them cross at one point.
+- A piece is too thin if the search can't place its share in it. The search gives up after a fixed
+  number of tries, so a crowded order can fail with one seed and work with another.
+- Files are replaced without asking. If `--out` and `--key` are one file, only the mat is saved, and
+  the exit code is 2.
