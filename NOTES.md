@@ -17,6 +17,7 @@
 4. Every topping lies whole on the cheese, clear of the others. No piece is too thin for its share.
 5. The mat doesn't give the answer away.
 6. The key shows the pizza that's on my mat, with the answer's slices pulled apart.
+7. The footer of a mat that I've printed gives me that pizza and its key, in every later version.
 
 ## Other rules that a user would notice
 - On A4, the answer's cuts miss every topping by at least 1.5 mm.

@@ -1,4 +1,7 @@
 // Makes a puzzle: draws cuts, scatters toppings, and moves them until no rival answer is left.
+//
+// Printed mats rely on a seed giving the same puzzle for good. Almost any change to this search, to
+// its constants or to the order of its random draws breaks that. See test/printed_mats.sh.
 import random { Rng }
 import ./geometry { CutCount, MarkCount, all_cuts, marks_around, piece_count }
 import ./layout { Layout, scatter }

@@ -74,6 +74,23 @@ test "the same goes for four cuts" (seed: u32) {
   expect_one_answer(Order { seed, cuts: 4, marks: 11, share: [:pineapple, :olive] })
 }
 
+// test/printed_mats.sh pins many more. If this fails, mend the code and not the test.
+test "a seed still gives the puzzle that was printed with it" {
+  puzzle = make(Order { seed: 6, cuts: 3, marks: 18, share: [:pepperoni, :mushroom, :olive] })
+  expect puzzle.answer == cuts_between([(2, 11), (4, 15), (9, 17)], 18)
+  expect spots_of(:pepperoni, puzzle.pizza)
+    == [(-692, 372), (-359, -504), (-310, 650), (-27, -100), (100, -502), (304, 633), (673, -353)]
+  expect spots_of(:mushroom, puzzle.pizza)
+    == [(-583, 95), (-397, -672), (-187, 761), (-128, -727), (-120, -258), (442, -369), (543, 200)]
+  expect spots_of(:olive, puzzle.pizza)
+    == [(-567, -550), (-291, 110), (-202, 402), (68, -248), (379, -678), (590, -493), (741, -12)]
+}
+
+fn spots_of(kind: Kind, pizza: Pizza) -> List<(Int, Int)> {
+  toppings = pizza.toppings.filter(topping => topping.kind == kind)
+  toppings.map(topping => (Int(topping.at.x), Int(topping.at.y))).sorted()
+}
+
 test "moving toppings spoils a layout's rivals" {
   var rng = random.new(1)
   answer = cuts_between([(1, 5), (7, 11), (3, 9)])
