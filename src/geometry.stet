@@ -24,6 +24,9 @@ pub fn Point.squared_distance(self, other: Point) -> Int {
 
 // Returns evenly spaced marks, numbered like a clock's face: clockwise, with the highest on top.
 pub fn marks_around(count: MarkCount) -> List<Mark> {
+  claim result.size == count
+  claim every index, mark in result { mark.number == index + 1 }
+
   List.filled_by(count, index => {
     angle = tau * F64(index + 1) / F64(count)
     Mark { number: index + 1, at: Point { x: on_crust(angle.sin()), y: on_crust(-angle.cos()) } }

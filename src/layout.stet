@@ -17,8 +17,18 @@ const spacing = 2 * topping_radius + 10
 
 pub data Layout { pizza: Pizza, answer: List<Cut>, pieces: List<Piece> }
 
+pub spec fn Layout.differs_only_in_toppings(self, other: Layout) -> Bool {
+  @pizza.marks == other.pizza.marks
+    and @pizza.share == other.pizza.share
+    and @answer == other.answer
+}
+
 // Returns none if a piece is too thin for its share.
 pub fn scatter(marks: [Mark], answer: [Cut], share: Share, edit rng: Rng) -> Layout? {
+  claim if result is some(made) {
+    made.pizza.marks == marks and made.pizza.share == share and made.answer == answer
+  }
+
   // The smallest piece goes first, since it's the likeliest to have no room.
   found = pieces.find(marks, answer).sorted_by(piece => piece.area())
   if found.size != piece_count(answer) { return none }  // Three cuts cross at one point.

@@ -23,6 +23,18 @@ Options is cli.Cli { toppings as "TOPPING", out as "-o --out" }
 
 type KeyWouldReplaceMat {}
 
+// The mat shows a checked puzzle, and its instructions, legend and footer are that puzzle's.
+claim before mat.svg(order, shown) {
+  any maker.make(made_for) returned puzzle {
+    made_for == order and shown == puzzle.pizza and order.is_met_by(shown, puzzle.answer)
+  }
+}
+
+// The key is for the same order and the same pizza as the mat.
+claim before key.svg(order, puzzle) {
+  maker.make(order) returned puzzle and last mat.svg(order, puzzle.pizza) returned _
+}
+
 fn run(options: Options) {
   order = Order {
     seed: options.seed else u32(Random.below(1_000_000)),

@@ -3,9 +3,9 @@
 // Printed mats rely on a seed giving the same puzzle for good. Almost any change to this search, to
 // its constants or to the order of its random draws breaks that. See test/printed_mats.sh.
 import random { Rng }
-import ./geometry { CutCount, MarkCount, all_cuts, marks_around, piece_count }
+import ./geometry { Cut, CutCount, Mark, MarkCount, all_cuts, marks_around, piece_count }
 import ./layout { Layout, scatter }
-import ./pizza { Share, topping_radius }
+import ./pizza { Pizza, Share, topping_radius }
 import ./puzzle { Puzzle }
 import ./rivals
 
@@ -28,7 +28,15 @@ pub table NoPuzzle | message: LogLine {
   too_many_answers | "every layout tried had a second answer; try fewer marks or more toppings"
 }
 
+// A sheet's instructions, legend and footer are written from the order, so they're only true of a
+// pizza and an answer that match it.
+pub spec fn Order.is_met_by(self, pizza: Pizza, answer: [Cut]) -> Bool {
+  pizza.share == @share and pizza.marks == marks_around(@marks) and answer.size == @cuts
+}
+
 pub fn make(order: Order) -> Puzzle {
+  claim if succeeds { order.is_met_by(result.pizza, result.answer) }
+
   var rng = random.new(order.seed), reason = NoPuzzle.pieces_too_thin
   for _ in 0..max_layouts {
     // Cuts that seldom cross are dull. Layouts with an extra crossing, such as three cuts around a
@@ -51,10 +59,16 @@ pub fn make(order: Order) -> Puzzle {
 // Draws a few layouts, and returns the one whose largest piece is the smallest. A huge piece leaves
 // a bald patch, and crowds the other pieces' toppings into huddles that give them away.
 fn even_layout(order: Order, least_pieces: Int, edit rng: Rng) -> Layout? {
+  claim if result is some(layout) { order.is_met_by(layout.pizza, layout.answer) }
+
   marks = marks_around(order.marks)
   cuts = all_cuts(marks)
+  proof there_are_cuts_to_draw(marks, cuts)
+
   var layouts = List<Layout>()
   for _ in 0..max_draws {
+    invariant every layout in layouts { order.is_met_by(layout.pizza, layout.answer) }
+
     answer = rng.sample(cuts, order.cuts).sorted_by(cut => (cut.from.number, cut.to.number))
     if piece_count(answer) < least_pieces { continue }
 
@@ -65,9 +79,29 @@ fn even_layout(order: Order, least_pieces: Int, edit rng: Rng) -> Layout? {
   layouts.min_by(layout => layout.largest_area())
 }
 
+// A sample from too few cuts would be short. The first mark alone has four.
+proof fn there_are_cuts_to_draw(marks: [Mark], cuts: [Cut]) {
+  require marks.size > 4, every index, mark in marks { mark.number == index + 1 }
+  require every cut: Cut {
+    if marks.has(cut.from) and marks.has(cut.to) { cuts.has(cut) }
+  }
+
+  claim cuts.size >= 4
+
+  from_first = [
+    Cut { from: marks[0], to: marks[1] },
+    Cut { from: marks[0], to: marks[2] },
+    Cut { from: marks[0], to: marks[3] },
+    Cut { from: marks[0], to: marks[4] },
+  ]
+  pigeonhole(from_first, cut => cut, cuts)
+}
+
 // Moves toppings to clear the way for some wrong cuts. Otherwise a solver could find the answer by
 // looking for the only empty lanes.
 fn add_decoys(edit layout: Layout, edit rng: Rng) {
+  claim layout.differs_only_in_toppings(old layout)
+
   var tempting = count_tempting_cuts(layout)
   for _ in 0..max_moves {
     if tempting >= tempting_per_cut * layout.answer.size { break }
@@ -94,6 +128,8 @@ fn count_tempting_cuts(layout: Layout) -> Int {
 // Moves one topping at a time, and keeps each move that leaves no more rivals than before. Returns
 // whether they're all gone.
 fn spoil_rivals(edit layout: Layout, edit rng: Rng) -> Bool {
+  claim layout.differs_only_in_toppings(old layout)
+
   var remaining = count_rivals(layout, hopeless_rivals)
   if remaining >= hopeless_rivals { return false }
 

@@ -20,6 +20,8 @@ spec fn joins_marks(pizza: Pizza, cuts: [Cut]) -> Bool {
 }
 
 pub fn Puzzle.checked(take pizza: Pizza, take answer: List<Cut>) -> Puzzle? {
+  claim if result is some(puzzle) { puzzle.pizza == old pizza and puzzle.answer == old answer }
+
   if not pizza.is_tidy() or not pizza.is_solved_by(answer) { return none }
   if has_rival(pizza, answer, [], pizza.open_cuts(), answer.size) { return none }
   Puzzle { pizza, answer }
