@@ -1,11 +1,17 @@
 // A pizza that's known to have exactly one answer. Only `Puzzle.checked` can make one, and it tries
 // every set of cuts, so the code that proposes pizzas doesn't have to be trusted.
-import ./geometry { Cut }
-import ./pizza { Kind, Pizza }
+import ./bare { find_bare_spot, is_on_pizza, is_topped }
+import ./geometry { Cut, Point }
+import ./pizza { Kind, Pizza, in_same_piece }
 
 pub type Puzzle { pub readonly pizza: Pizza, pub readonly answer: List<Cut> }
   claim @pizza.is_tidy()
   claim @pizza.is_solved_by(@answer)
+  claim @answer.all_distinct(cut => cut)
+  // Wherever I point on the pizza, the piece there has exactly the share.
+  claim every spot: Point {
+    if is_on_pizza(spot) { has_share_at(@pizza, @answer, spot) }
+  }
   // Any cuts between the marks that even seem to work, in any order, are the answer's cuts.
   claim every attempt: List<Cut> {
     if attempt.size <= @answer.size
@@ -15,6 +21,12 @@ pub type Puzzle { pub readonly pizza: Pizza, pub readonly answer: List<Cut> }
     }
   }
 
+spec fn has_share_at(pizza: Pizza, cuts: [Cut], spot: Point) -> Bool {
+  every kind: Kind {
+    pizza.count_in_piece(cuts, spot, kind) == pizza.share.count(wanted => wanted == kind)
+  }
+}
+
 spec fn joins_marks(pizza: Pizza, cuts: [Cut]) -> Bool {
   every cut in cuts { pizza.marks.has(cut.from) and pizza.marks.has(cut.to) }
 }
@@ -23,8 +35,26 @@ pub fn Puzzle.checked(take pizza: Pizza, take answer: List<Cut>) -> Puzzle? {
   claim if result is some(puzzle) { puzzle.pizza == old pizza and puzzle.answer == old answer }
 
   if not pizza.is_tidy() or not pizza.is_solved_by(answer) { return none }
+
+  // The count of pieces should have ruled both of these out, but that count isn't proved.
+  if has_repeat(answer) or find_bare_spot(pizza, answer) is not none { return none }
   if has_rival(pizza, answer, [], pizza.open_cuts(), answer.size) { return none }
+
+  prove every spot: Point {
+    if is_on_pizza(spot) { has_share_at(pizza, answer, spot) }
+  } by {
+    topped_piece_has_share(pizza, answer, spot)
+  }
+
   Puzzle { pizza, answer }
+}
+
+fn has_repeat(cuts: [Cut]) -> Bool {
+  claim result == not cuts.all_distinct(cut => cut)
+
+  any index in 0..cuts.size {
+    any earlier in 0..index { cuts[earlier] == cuts[index] }
+  }
 }
 
 pub fn same_cuts(first: [Cut], second: [Cut]) -> Bool {
@@ -80,6 +110,17 @@ proof fn order_is_ignored(pizza: Pizza, first: [Cut], second: [Cut]) {
         pizza.count_in_piece(first, topping.at, kind)
           == pizza.count_in_piece(second, topping.at, kind)
       }
+    }
+  }
+}
+
+proof fn topped_piece_has_share(pizza: Pizza, cuts: [Cut], spot: Point) {
+  require pizza.is_shared_fairly(cuts), is_topped(pizza, cuts, spot)
+  claim has_share_at(pizza, cuts, spot)
+
+  if pizza.toppings.first_where(topping => in_same_piece(cuts, spot, topping.at)) is some(found) {
+    prove every kind: Kind {
+      pizza.count_in_piece(cuts, spot, kind) == pizza.count_in_piece(cuts, found.at, kind)
     }
   }
 }
