@@ -4,6 +4,8 @@
 // that no rounding can decide which side of a cut a topping is on. A unit prints as 1/12 mm.
 import math { tau }
 
+part proofs/distance
+
 pub const pizza_radius = 1000
 
 pub type Coordinate = Int where -pizza_radius <= it <= pizza_radius
@@ -66,8 +68,39 @@ pub fn Cut.offset(self, point: Point) -> Int {
 
 pub fn Cut.has_on_right(self, point: Point) -> Bool { @offset(point) > 0 }
 
+// A place on a cut's line, `part / whole` of the way from its first mark to its second.
+pub spec data Place { part: Int, whole: Int }
+
+// Whether that place is at most `distance` from the point. Every length is multiplied by `whole`.
+pub spec fn Cut.is_near(self, place: Place, point: Point, distance: Int) -> Bool {
+  across = place.part * (@to.at.x - @from.at.x) - place.whole * (point.x - @from.at.x)
+  down = place.part * (@to.at.y - @from.at.y) - place.whole * (point.y - @from.at.y)
+  place.whole > 0
+    and across * across + down * down <= place.whole * place.whole * distance * distance
+}
+
+pub spec fn nearest_place(cut: Cut, point: Point) -> Place {
+  (across, down) = (cut.to.at.x - cut.from.at.x, cut.to.at.y - cut.from.at.y)
+  Place {
+    part: across * (point.x - cut.from.at.x) + down * (point.y - cut.from.at.y),
+    whole: across * across + down * down,
+  }
+}
+
 // Whether the cut stays more than `distance` away from the point.
 pub fn Cut.misses(self, point: Point, distance: u8) -> Bool {
+  claim every place: Place {
+    if result { not @is_near(place, point, distance) }
+  } by {
+    no_place_is_near(self, place, point, distance)
+  }
+
+  claim if not result and @from.at != @to.at {
+    @is_near(nearest_place(self, point), point, distance)
+  } by {
+    nearest_place_is_near(self, point, distance)
+  }
+
   offset = @offset(point)
   offset * offset > Int(distance) * Int(distance) * @from.at.squared_distance(@to.at)
 }

@@ -1,8 +1,8 @@
 // A pizza that's known to have exactly one answer. Only `Puzzle.checked` can make one, and it tries
 // every set of cuts, so the code that proposes pizzas doesn't have to be trusted.
 import ./bare { find_bare_spot, is_on_pizza, is_topped }
-import ./geometry { Cut, Point }
-import ./pizza { Kind, Pizza, in_same_piece }
+import ./geometry { Cut, Place, Point }
+import ./pizza { Kind, Pizza, in_same_piece, topping_radius }
 
 pub type Puzzle { pub readonly pizza: Pizza, pub readonly answer: List<Cut> }
   claim @pizza.is_tidy()
@@ -11,6 +11,12 @@ pub type Puzzle { pub readonly pizza: Pizza, pub readonly answer: List<Cut> }
   // Wherever I point on the pizza, the piece there has exactly the share.
   claim every spot: Point {
     if is_on_pizza(spot) { has_share_at(@pizza, @answer, spot) }
+  }
+  // No place on any cut is within 1.5 mm, or 18 units, of the circle that holds a topping.
+  claim every cut in @answer {
+    every topping in @pizza.toppings {
+      every place: Place { not cut.is_near(place, topping.at, topping_radius + 18) }
+    }
   }
   // Any cuts between the marks that even seem to work, in any order, are the answer's cuts.
   claim every attempt: List<Cut> {
