@@ -1,0 +1,58 @@
+// The checks take a topping to be a circle, and the cheese too. These measure the real pictures.
+import ./geometry { marks_around }
+import ./helpers
+import ./maker { Order }
+import ./mat
+import ./paper { Element, Stroke, read_sheet }
+import ./pizza { core_radius, topping_radius }
+
+fn millimeters(units: Int) -> F64 { F64(units) / 12.0 }
+
+fn mat_with(kind: Kind) -> Element {
+  toppings = [helpers.topping(kind, 200, -300)]
+  pizza = Pizza { marks: marks_around(6), toppings, share: [kind] }
+  read_sheet(mat.svg(Order { seed: 1, cuts: 2, marks: 6, share: [kind] }, pizza))
+}
+
+fn printed(kind: Kind) -> Element {
+  [group] = mat_with(kind).find("g").filter(group => group.get("class") == kind.name)[..]
+    else panic("the mat has one topping")
+  group
+}
+
+test "every topping's picture fits in the circle that the cuts keep clear of" {
+  expect printed(each(Kind.all)).reach() <= millimeters(topping_radius)
+}
+
+test "every line through a topping's core crosses its picture" {
+  picture = printed(each(Kind.all))
+  strokes = picture.strokes()
+  for degree in 0..360 {
+    spans = strokes.map(stroke => span(stroke, picture, F64(degree).to_radians()))
+    for distance in 0..=core_radius {
+      expect spans.any(((near, far)) => near <= millimeters(distance) <= far)
+    }
+  }
+}
+
+// Returns how near and far a stroke goes in a direction. It's unbroken, so it meets every line that
+// lies across that direction between the two.
+fn span(stroke: Stroke, picture: Element, radians: F64) -> (F64, F64) {
+  (origin, sine, cosine) = (picture.frame.origin, radians.sin(), radians.cos())
+  var near = F64.infinity(), far = -F64.infinity()
+  for spot in stroke.course {
+    distance = (spot.x - origin.x) * cosine + (spot.y - origin.y) * sine
+    near = min(near, distance - stroke.half_width)
+    far = max(far, distance + stroke.half_width)
+  }
+
+  (near, far)
+}
+
+test "the cheese covers the circle that the toppings stay in" {
+  cheese = mat_with(:olive).find("polygon").last() else panic("the cheese is on top")
+  expect cheese.get("fill") == "#ffedb0"
+  for corner in cheese.strokes()[0].course {
+    expect corner.distance(cheese.frame.origin) > millimeters(cheese_radius)
+  }
+}
