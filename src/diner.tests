@@ -6,8 +6,10 @@ pub data Numeral { value: Int, at: Spot }
 pub data Topping { name: Text, at: Spot, reach: F64 }
 pub data LegendRow { count: Int, name: Text, picture: Text }
 
+pub data Crust { center: Spot, radius: F64 }
+
 // `dots[0]` is the dot that has a 1 beside it, and so on.
-pub data Pizza { center: Spot, radius: F64, dots: List<Spot>, toppings: List<Topping> }
+pub data Pizza { crust: Crust, dots: List<Spot>, toppings: List<Topping> }
 
 pub data Mat { cut_count: Int, legend: List<LegendRow>, pizza: Pizza }
 
@@ -47,15 +49,25 @@ fn picture_in(group: Element) -> Text {
 }
 
 pub fn read_pizza(drawing: Element, legend: [LegendRow]) -> Pizza {
-  crust = drawing.find("circle")[0]
   dots =
     drawing.children.filter(child => child.get("class") == "mark").map(dot => dot.spot("cx", "cy"))
   Pizza {
-    center: crust.spot("cx", "cy"),
-    radius: (crust.number("r") + crust.number("stroke-width") / 2.0) * crust.frame.scale,
+    crust: read_crust(drawing),
     dots: in_numbered_order(dots, read_numerals(drawing)),
-    toppings: drawing.children.filter_map(child => read_topping(child, legend)),
+    toppings: read_toppings(drawing, legend),
   }
+}
+
+pub fn read_crust(drawing: Element) -> Crust {
+  circle = drawing.find("circle")[0]
+  Crust {
+    center: circle.spot("cx", "cy"),
+    radius: (circle.number("r") + circle.number("stroke-width") / 2.0) * circle.frame.scale,
+  }
+}
+
+pub fn read_toppings(drawing: Element, legend: [LegendRow]) -> List<Topping> {
+  drawing.children.filter_map(child => read_topping(child, legend))
 }
 
 // A topping is known by its picture in the legend, since a diner can't see its class.
@@ -160,8 +172,10 @@ pub fn Pizza.visible_pieces(self, cuts: [Cut]) -> Set<Int> {
   var pieces = Set<Int>()
   for x in -100..100 {
     for y in -100..100 {
-      spot = Spot { x: @center.x + F64(x), y: @center.y + F64(y) }
-      if spot.distance(@center) < @radius - 0.1 { _ = pieces.add(@piece_at(cuts, spot)) }
+      spot = Spot { x: @crust.center.x + F64(x), y: @crust.center.y + F64(y) }
+      if spot.distance(@crust.center) < @crust.radius - 0.1 {
+        _ = pieces.add(@piece_at(cuts, spot))
+      }
     }
   }
 

@@ -148,7 +148,7 @@ pub fn Element.reach(self) -> F64 {
   furthest
 }
 
-fn Element.corners(self) -> List<Spot> {
+pub fn Element.corners(self) -> List<Spot> {
   numbers_in(@get("points")).chunks(2).map(pair => Spot { x: pair[0], y: pair[1] })
 }
 
@@ -199,6 +199,41 @@ fn on_curve(controls: [Spot], part: F64) -> Spot {
 
   (from, to) = (on_curve(controls[..controls.size - 1], part), on_curve(controls[1..], part))
   Spot { x: from.x + (to.x - from.x) * part, y: from.y + (to.y - from.y) * part }
+}
+
+// Returns how far inside a convex, clockwise outline the spot is. It's negative outside.
+pub fn depth_in(outline: [Spot], spot: Spot) -> F64 {
+  var nearest = F64.infinity(), is_inside = true
+  for index, from in outline {
+    to = outline[(index + 1) % outline.size]
+    (across, down) = (to.x - from.x, to.y - from.y)
+    if across == 0.0 and down == 0.0 { continue }
+
+    along =
+      (across * (spot.x - from.x) + down * (spot.y - from.y)) / (across * across + down * down)
+    nearest = min(nearest, spot.distance(on_curve([from, to], along.clamp(0.0, 1.0))))
+    if across * (spot.y - from.y) < down * (spot.x - from.x) { is_inside = false }
+  }
+
+  if is_inside { nearest } else { -nearest }
+}
+
+// Returns the gap between two such outlines. It's negative if one has a corner inside the other.
+pub fn gap_between(first: [Spot], second: [Spot]) -> F64 {
+  var gap = F64.infinity()
+  for corner in first { gap = min(gap, -depth_in(second, corner)) }
+  for corner in second { gap = min(gap, -depth_in(first, corner)) }
+  gap
+}
+
+pub fn area(outline: [Spot]) -> F64 {
+  var doubled = 0.0
+  for index, from in outline {
+    to = outline[(index + 1) % outline.size]
+    doubled += from.x * to.y - from.y * to.x
+  }
+
+  doubled / 2.0
 }
 
 test "ink is measured through transforms, curves and inherited widths" {

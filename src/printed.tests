@@ -1,11 +1,12 @@
 // Solves mats from what's printed on them, and holds the result against NOTES.md and the key.
-import ./diner { Cut, Mat, lines_after, read_mat, whole_numbers }
+import ./diner { Cut, Mat, read_mat }
 import ./geometry { CutCount, MarkCount }
 import ./key
 import ./maker { Order }
 import ./mat
-import ./paper { Element, read_sheet }
+import ./paper { read_sheet }
 import ./pizza { Kind, Share }
+import ./printed_key { expect_key }
 
 fn expect_fair_puzzle(order: Order) {
   puzzle = maker.make(order)
@@ -24,7 +25,7 @@ fn expect_as_ordered(printed: Mat, order: Order) {
   wanted = printed.legend.flat_map(row => List.filled(row.count, row.name))
   expect wanted.sorted() == order.share.map(kind => "{kind.name}").sorted()
   for dot in printed.pizza.dots {
-    expect (dot.distance(printed.pizza.center) - printed.pizza.radius).abs() < 0.1
+    expect (dot.distance(printed.pizza.crust.center) - printed.pizza.crust.radius).abs() < 0.1
   }
 }
 
@@ -52,12 +53,6 @@ fn expect_strict_answer(printed: Mat, answer: [Cut]) {
       pizza.toppings.filter(topping => pizza.piece_at(answer, topping.at) == piece)
     )
   }
-}
-
-fn expect_key(sheet: Element, printed: Mat, answer: [Cut]) {
-  expect lines_after(sheet, "Cut from ") == answer.map(cut => "{cut.0} to {cut.1}")
-  expect lines_after(sheet, "The answer: ")
-    == ["{printed.pizza.visible_pieces(answer).size} fair pieces"]
 }
 
 // Generated orders are kept to those that are quick to make and always find a puzzle. The slow and
