@@ -1,5 +1,8 @@
 // These tests run the real main on a simulated machine.
 import server/scenarios { CommandResult, read_file, run_command }
+import ./diner { read_mat, whole_numbers }
+import ./paper { Element, read_sheet }
+import ./printed_key { expect_key }
 
 fn with_tool(scene: fn()) { scenarios.run(main, autostart: false, scene) }
 
@@ -18,6 +21,43 @@ test "a new puzzle can be made again from its footer" with scenarios {
     (_, some(footer)) = printed.cut_text(">Seed ") else panic("the mat has a footer")
     seed = footer.cut(',').0
     expect run_command("--seed {seed} --cuts 2 --marks 10 basil olive").stdout == printed
+  })
+}
+
+// The footer is the last two lines: "Seed 7, 3 cuts, 18 marks", and the toppings.
+fn arguments_in_footer(sheet: Element) -> Text {
+  [.., numbers, toppings] = sheet.find("text")[..] else panic("the sheet has a footer")
+  [seed, cuts, marks] = whole_numbers(numbers.text)[..] else panic("the footer has three numbers")
+  "--seed {seed} --cuts {cuts} --marks {marks} {toppings.text}"
+}
+
+test "a mat is what was asked for, and its footer alone gives its key later" with scenarios {
+  (arguments, title, cuts, marks, legend) = each(
+    ("", "Three", 3, 18, "1 pepperoni, 1 mushroom, 1 olive"),
+    ("--cuts 2 --marks 9 basil pepper basil", "Two", 2, 9, "1 pepper, 2 basil"),
+    (
+      "--seed 4294967295 --cuts 4 --marks 11 pineapple olive",
+      "Four",
+      4,
+      11,
+      "1 olive, 1 pineapple",
+    ),
+  )
+  with_tool(() => {
+    mat_file = run_command(arguments).stdout
+    sheet = read_sheet(mat_file)
+    printed = read_mat(sheet)
+    expect sheet.find("text")[0].text == "{title} Straight"
+    expect printed.cut_count == cuts and printed.pizza.dots.size == marks
+    expect printed.legend.map(row => "{row.count} {row.name}").join(", ") == legend
+
+    later = run_command("{arguments_in_footer(sheet)} --key key.svg")
+    expect later == CommandResult { stdout: mat_file }
+
+    key_sheet = read_sheet(read_file("key.svg") else panic("the key was saved"))
+    expect arguments_in_footer(key_sheet) == arguments_in_footer(sheet)
+    [answer] = printed.arguable_answers()[..] else panic("the mat has one answer")
+    expect_key(key_sheet, printed, answer)
   })
 }
 

@@ -34,3 +34,7 @@ test "cuts that graze toppings seem to work, and cuts through their middles don'
   expect four_olives(37).seems_solved_by(quartering_cuts())
   expect not four_olives(36).seems_solved_by(quartering_cuts())
 }
+
+test "cuts that leave a bare piece seem to work" {
+  expect four_olives(200).seems_solved_by(cuts_between([(2, 6), (4, 8), (1, 2)], 8))
+}
