@@ -16,6 +16,7 @@ pub fn expect_key(sheet: Element, printed: Mat, answer: [Cut]) {
 
   slices = pulled.children.filter_map(child => read_slice(child, printed))
   expect slices.size == piece_count
+  expect Set.of(sheet.find("clippath").map(clip => "{clip.get("id")}")).size == slices.size
   for slice in slices { expect_whole_share(slice, printed) }
   expect_slices_rebuild_pizza(slices, printed, answer)
   expect_slices_apart(slices)
