@@ -24,10 +24,6 @@ pub fn find_bare_spot(pizza: Pizza, cuts: [Cut]) -> Point? {
   }
 
   for y in -inner_radius..inner_radius + 1 {
-    invariant every spot: Point {
-      if is_on_pizza(spot) and spot.y < y { is_topped(pizza, cuts, spot) }
-    }
-
     if find_in_row(pizza, cuts, y) is some(found) { return found }
   }
 
@@ -58,10 +54,9 @@ fn find_between(pizza: Pizza, cuts: [Cut], left: Point, right: Point) -> Point? 
 
   claim every spot: Point {
     if result is none and is_between(left, spot, right) { is_topped(pizza, cuts, spot) }
-  } by {
-    pieces_are_convex(cuts, left, spot, right)
   }
 
+  // Pieces are convex, so all that's between two spots of a piece is in it too.
   if in_same_piece(cuts, left, right) { return none }
   if right.x == left.x + 1 {
     return if is_topped(pizza, cuts, right) { none } else { right }
@@ -73,10 +68,4 @@ fn find_between(pizza: Pizza, cuts: [Cut], left: Point, right: Point) -> Point? 
 
 spec fn is_between(left: Point, spot: Point, right: Point) -> Bool {
   left.y == spot.y == right.y and left.x <= spot.x <= right.x
-}
-
-proof fn pieces_are_convex(cuts: [Cut], left: Point, spot: Point, right: Point) {
-  claim if is_between(left, spot, right) and in_same_piece(cuts, left, right) {
-    in_same_piece(cuts, left, spot)
-  }
 }

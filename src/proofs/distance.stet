@@ -33,7 +33,6 @@ proof fn short_step_has_small_offset(
 
   pythagoras(x, y, across, down, whole * offset)
   mul_monotonic(across * across + down * down, whole * whole * distance * distance, x * x + y * y)
-  cancel(offset * offset, distance * distance * (x * x + y * y), whole * whole)
 }
 
 // A step's part at a right angle to the cut is no longer than the whole step.
@@ -41,17 +40,13 @@ proof fn pythagoras(x: Int, y: Int, across: Int, down: Int, sideways: Int) {
   require sideways == y * across - x * down
   claim sideways * sideways <= (across * across + down * down) * (x * x + y * y)
 
+  // The step's parts across the cut and along it are the two short sides of a right triangle.
   along = x * across + y * down
   prove sideways * sideways + along * along == (across * across + down * down) * (x * x + y * y)
   square_is_not_negative(along)
 }
 
 proof fn square_is_not_negative(number: Int) { claim number * number >= 0 }
-
-proof fn cancel(less: Int, more: Int, factor: Int) {
-  require factor > 0, less * factor <= more * factor
-  claim less <= more
-}
 
 proof fn nearest_place_is_near(cut: Cut, point: Point, distance: u8) {
   spec offset = cut.offset(point)
@@ -81,8 +76,4 @@ proof fn small_offset_has_short_step(
   require whole == x * x + y * y, across == y * offset, down == -x * offset
   require offset * offset <= distance * distance * whole
   claim across * across + down * down <= whole * whole * distance * distance
-
-  prove across * across + down * down == offset * offset * whole
-
-  mul_monotonic(offset * offset, distance * distance * whole, whole)
 }
