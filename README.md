@@ -22,25 +22,46 @@ Build it with `stet build`, and then:
 | `--key FILE` | Where the key goes | no key |
 
 It exits with 1 if it finds no puzzle, with 2 for a wrong argument, and with 3 if it can't save.
-It seldom finds room for five toppings with four cuts, and can't rule out a second answer for one
-topping with two cuts and 24 marks. The usual puzzle takes about 30 ms, and four cuts with 24 marks
-can take half a minute or more.
+It seldom finds room for five toppings with four cuts, and can seldom rule out a second answer for
+one topping with two cuts and 19 marks or more. The usual puzzle takes about 30 ms, and four cuts
+with 24 marks can take half a minute or more.
 
 ## What's checked, proved and tested
-**Checked on every run,** before anything is drawn (src/puzzle.stet):
-- Every piece of the answer has exactly the required toppings, and no cut touches one.
-- The toppings lie on the cheese, clear of each other.
-- No other set of as many cuts, or fewer, works, even if grazing a topping or leaving a piece bare
-  is forgiven.
+The search that proposes a puzzle isn't trusted. Its puzzle is **checked on every run,** before
+anything is drawn (src/puzzle.stet), and the command stops if the check fails. It's **proved** that
+nothing is drawn without that check, and that a puzzle which passes it keeps these rules:
+- Wherever you point on the pizza, the answer's piece there has exactly the required toppings. So no
+  piece is bare.
+- The answer's cuts are all different, and stay more than 1.5 mm from the circle that holds each
+  topping.
+- Those circles lie on the cheese, clear of each other.
+- No other set of as many cuts between the marks, or fewer, works, in any order. That's so even if a
+  piece may be bare, and a cut may pass anywhere more than 3 mm from a topping's center.
 
-**Proved:** there's no way to make a puzzle that skips those checks, and the search for a second
-answer misses no set of cuts between the marks, in any order. It isn't proved that a puzzle is found.
+It's also proved, with no check at run time, that the toppings, marks and number of cuts that the
+sheets' wording is written from are the puzzle's, and that the mat and the key are drawn from the
+same pizza.
+
+**Where the proofs stop:**
+- They say nothing of whether a puzzle is found, or which one.
+- They end where the drawing starts. A topping is a circle to them, and so is the cheese.
+- They look for a bare piece at every 1/12 mm, except in the outermost 1/12 mm of the crust.
+- They share some definitions with the check, so a slip in one would get past both: where the marks
+  are, which side of a cut a spot is on, how a piece's toppings are counted, what it takes for a
+  rival to work, and when circles are on the cheese and clear of each other.
 
 **Only tested:**
-- The definitions that the checks rest on: which side of a cut a topping is on and how far from it,
-  how many pieces there are, and what's on each. Puzzles are also solved from scratch by a model
-  that has its own geometry.
-- That the mat and the key show the puzzle that was ordered, that the key's slices don't touch, and
-  that the usual puzzles have wrong cuts that look tempting.
-
-That each topping's picture has the size that the checks assume was measured by hand in a browser.
+- Those definitions, and the drawing. A model with its own geometry reads the dots, numbers, legend
+  and pictures off a mat's SVG, and tries every set of cuts (src/printed.tests). It has to find just
+  the answer that the key lists, 1.5 mm clear of any topping's ink. It runs on generated orders of
+  two to four cuts and on a few extreme ones, but not on four cuts with more than 15 marks.
+- That the key's small pizza, pencil lines, slices and gap numbers match that mat and that answer,
+  and that no two slices touch (src/printed_key.tests). Where a number is depends on the font, so
+  that's an estimate.
+- That each topping's picture fits in its circle, and is crossed by any line that passes within 3 mm
+  of its center, and that the cheese covers its circle (src/art.tests).
+- That a mat is what the arguments asked for, and that its footer alone gives its key.
+- That a footer goes on giving the same puzzle. test/printed_mats.sh pins 64 orders. They're a
+  sample, so a change that only moves rare puzzles could get past them.
+- That the usual puzzles have wrong cuts that look tempting, and that the order of the toppings in a
+  mat's file doesn't give the pieces away.
