@@ -27,5 +27,6 @@
   three of them cross at one point.
 - A piece is too thin if the search can't place its share in it. The search gives up after a fixed
   number of tries, so a crowded order can fail with one seed and work with another.
-- Files are replaced without asking. If `--out` and `--key` are one file, only the mat is saved, and
-  the exit code is 2.
+- Files are replaced without asking. If the mat and the key are sent to one file or stream, by any
+  name or by a shell's `>`, only the mat is written, and the exit code is 2.
+- The mat is written first, and stays if the key then can't be saved.

@@ -21,7 +21,7 @@ data Options {
 
 Options is cli.Cli { toppings as "TOPPING", out as "-o --out" }
 
-type KeyWouldReplaceMat {}
+type OneDestination {}
 
 // The mat shows a checked puzzle, and its instructions, legend and footer are that puzzle's.
 claim before mat.svg(order, shown) {
@@ -44,16 +44,21 @@ fn run(options: Options) {
   }
 
   puzzle = maker.make(order)
+
+  // Saving the mat makes a new file. So it can join two names that led nowhere, or part its own
+  // name from a standard output that's still on the old file.
+  had_one_destination = options.has_one_destination()
   io.save_or_print(options.out?.path(), add => add(mat.svg(order, puzzle.pizza)))
+  if had_one_destination or options.has_one_destination() { fail OneDestination {} }
 
   key_path = options.key?.path() else return
-
-  // Two names can only be compared once their file exists, so this comes after the mat is saved.
-  if options.out?.path() is some(mat_path) and io.is_same_file(mat_path, key_path) {
-    fail KeyWouldReplaceMat {}
-  }
-
   io.save_or_print(key_path, add => add(key.svg(order, puzzle)))
+}
+
+// Whether the mat and the key are both sent to one file or stream that exists now.
+fn Options.has_one_destination(self) -> Bool {
+  key_path = @key?.path() else return false
+  io.is_same_file(@out?.path() else "/dev/stdout", key_path)
 }
 
 fn main() -> u8 {
@@ -61,8 +66,8 @@ fn main() -> u8 {
   run(options) catch e {
     return match e {
       NoPuzzle(reason) => io.report(1, "pizza-cuts: {reason.message}")
-      KeyWouldReplaceMat(_) =>
-        io.report(2, "pizza-cuts: --out and --key are the same file, so only the mat was saved")
+      OneDestination(_) =>
+        io.report(2, "pizza-cuts: --key is where the mat goes, so only the mat was written")
       io.Error(reason) => io.report(3, "pizza-cuts: {reason}")
     }
   }
