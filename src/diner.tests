@@ -7,6 +7,7 @@ pub data Topping { name: Text, at: Spot, reach: F64 }
 pub data LegendRow { count: Int, name: Text, picture: Text }
 
 pub data Crust { center: Spot, radius: F64 }
+pub data Dot { center: Spot, radius: F64 }
 
 // `dots[0]` is the dot that has a 1 beside it, and so on.
 pub data Pizza { crust: Crust, dots: List<Spot>, toppings: List<Topping> }
@@ -49,13 +50,23 @@ fn picture_in(group: Element) -> Text {
 }
 
 pub fn read_pizza(drawing: Element, legend: [LegendRow]) -> Pizza {
-  dots =
-    drawing.children.filter(child => child.get("class") == "mark").map(dot => dot.spot("cx", "cy"))
+  dots = read_dots(drawing).map(dot => dot.center)
   Pizza {
     crust: read_crust(drawing),
     dots: in_numbered_order(dots, read_numerals(drawing)),
     toppings: read_toppings(drawing, legend),
   }
+}
+
+// A dot's radius leaves out the white ring around it.
+pub fn read_dots(drawing: Element) -> List<Dot> {
+  drawing.find("circle").filter(circle => circle.get("class") == "mark").map(circle => {
+    expect circle.get("stroke") == "#fff"
+    Dot {
+      center: circle.spot("cx", "cy"),
+      radius: (circle.number("r") - circle.number("stroke-width") / 2.0) * circle.frame.scale,
+    }
+  })
 }
 
 pub fn read_crust(drawing: Element) -> Crust {
@@ -106,8 +117,7 @@ fn number_beside(dot: Spot, numerals: [Numeral]) -> Int {
 
 // The distance is positive on one side of the cut, and negative on the other.
 pub fn Pizza.distance(self, cut: Cut, spot: Spot) -> F64 {
-  (from, to) = (@dots[cut.0 - 1], @dots[cut.1 - 1])
-  ((to.x - from.x) * (spot.y - from.y) - (to.y - from.y) * (spot.x - from.x)) / from.distance(to)
+  spot.distance_from_line(@dots[cut.0 - 1], @dots[cut.1 - 1])
 }
 
 // Returns a number that's different for each piece.

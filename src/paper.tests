@@ -8,6 +8,11 @@ pub data Spot { x: F64, y: F64 }
 
 pub fn Spot.distance(self, other: Spot) -> F64 { (@x - other.x).hypot(@y - other.y) }
 
+// The distance is positive on one side of the line, and negative on the other.
+pub fn Spot.distance_from_line(self, from: Spot, to: Spot) -> F64 {
+  ((to.x - from.x) * (@y - from.y) - (to.y - from.y) * (@x - from.x)) / from.distance(to)
+}
+
 // Where an element's own coordinates are on the paper.
 pub data Frame { origin: Spot, scale: F64, radians: F64 }
 

@@ -1,10 +1,10 @@
 // Solves mats from what's printed on them, and holds the result against NOTES.md and the key.
-import ./diner { Cut, Mat, read_mat }
+import ./diner { Cut, Dot, Mat, read_dots, read_mat }
 import ./geometry { CutCount, MarkCount }
 import ./key
 import ./maker { Order }
 import ./mat
-import ./paper { read_sheet }
+import ./paper { Spot, Stroke, read_sheet }
 import ./pizza { Kind, Share }
 import ./printed_key { expect_key }
 
@@ -89,4 +89,29 @@ test "a diner solves the sparsest and the most crowded mats" {
       Order { seed: 148, cuts: 4, marks: 15, share: [:pepperoni, :mushroom, :olive] },
     )
   )
+}
+
+// The answer is 1 to 9 and 7 to 13. Only a pineapple's edge stops 6 to 13 from working as well.
+test "a wrong cut can't be eased past a topping by ruling it from the edges of its dots" {
+  order = Order { seed: 752, cuts: 2, marks: 18, share: [:pineapple, :pineapple] }
+  sheet = read_sheet(mat.svg(order, maker.make(order).pizza))
+  toppings = sheet.find("g").filter(group => group.get("class") == "pineapple")
+  ink = toppings.flat_map(topping => topping.strokes())
+  dots = read_dots(sheet)
+  for from in edge_of(dots[6 - 1]) {
+    for to in edge_of(dots[13 - 1]) { expect ink.any(stroke => is_touched(stroke, from, to)) }
+  }
+}
+
+fn edge_of(dot: Dot) -> List<Spot> {
+  List.filled_by(36, step => {
+    angle = F64(10 * step).to_radians()
+    Spot { x: dot.center.x + dot.radius * angle.cos(), y: dot.center.y + dot.radius * angle.sin() }
+  })
+}
+
+fn is_touched(stroke: Stroke, from: Spot, to: Spot) -> Bool {
+  distances = stroke.course.map(spot => spot.distance_from_line(from, to))
+  distances.any(distance => distance <= stroke.half_width)
+    and distances.any(distance => distance >= -stroke.half_width)
 }
