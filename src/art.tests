@@ -1,10 +1,12 @@
-// The checks take a topping to be a circle, and the cheese too. These measure the real pictures.
+// The checks take a topping and the cheese to be circles, and a dot to be a point. These measure
+// the real pictures.
+import ./diner { read_dots }
 import ./geometry { marks_around }
 import ./helpers
 import ./maker { Order }
 import ./mat
 import ./paper { Element, Stroke, read_sheet }
-import ./pizza { core_radius, topping_radius }
+import ./pizza { core_radius, pencil_room, topping_radius }
 
 fn millimeters(units: Int) -> F64 { F64(units) / 12.0 }
 
@@ -24,13 +26,25 @@ test "every topping's picture fits in the circle that the cuts keep clear of" {
   expect printed(each(Kind.all)).reach() <= millimeters(topping_radius)
 }
 
-test "every line through a topping's core crosses its picture" {
+// How far a cut can be from the line between its dots' centers, with each end still on its dot.
+fn leeway() -> F64 {
+  largest = read_dots(mat_with(:olive)).max_by(dot => dot.radius) else panic("the mat has dots")
+  largest.radius
+}
+
+test "the answer's cuts miss every topping, wherever on the dots they're ruled from" {
+  expect leeway() < millimeters(pencil_room)
+}
+
+test "a cut through a topping's core crosses its picture, wherever on the dots it's ruled from" {
+  furthest = millimeters(core_radius) + leeway()
   picture = printed(each(Kind.all))
   strokes = picture.strokes()
   for degree in 0..360 {
     spans = strokes.map(stroke => span(stroke, picture, F64(degree).to_radians()))
-    for distance in 0..=core_radius {
-      expect spans.any(((near, far)) => near <= millimeters(distance) <= far)
+    for step in 0..=50 {
+      distance = furthest * F64(step) / 50.0
+      expect spans.any(((near, far)) => near <= distance <= far)
     }
   }
 }
