@@ -23,6 +23,9 @@
 - On A4, the answer's cuts miss every topping by at least 1.5 mm.
 - A rival only counts as spoiled if a piece that has toppings has the wrong ones, or if a cut passes
   within 3 mm of a topping's center.
+- Those distances are from the line between two dots' centers. A cut that's ruled from anywhere else
+  on the dots' dark ink works or fails just the same.
+- Rule 7 covers the marks, the toppings' kinds and places, and the answer. The pictures may change.
 - The answer leaves at least twice as many pieces as it has cuts. Its cuts may share a mark, but no
   three of them cross at one point.
 - A piece is too thin if the search can't place its share in it. The search gives up after a fixed

@@ -44,7 +44,8 @@ same pizza.
 
 **Where the proofs stop:**
 - They say nothing of whether a puzzle is found, or which one.
-- They end where the drawing starts. A topping is a circle to them, and so is the cheese.
+- They end where the drawing starts. A topping is a circle to them, and so is the cheese. A dot is a
+  point.
 - They look for a bare piece at every 1/12 mm, except in the outermost 1/12 mm of the crust.
 - They share some definitions with the check, so a slip in one would get past both: where the marks
   are, which side of a cut a spot is on, how a piece's toppings are counted, what it takes for a
@@ -58,8 +59,10 @@ same pizza.
 - That the key's small pizza, pencil lines, slices and gap numbers match that mat and that answer,
   and that no two slices touch (src/printed_key.tests). Where a number is depends on the font, so
   that's an estimate.
-- That each topping's picture fits in its circle, and is crossed by any line that passes within 3 mm
-  of its center, and that the cheese covers its circle (src/art.tests).
+- That each topping's picture fits in its circle, and that the cheese covers its circle. Also that,
+  wherever on its dots a cut is ruled from, the answer's cuts miss every picture, and a cut that the
+  check puts within 3 mm of a topping's center crosses its picture (src/art.tests).
+- That the mat and the key each arrive whole, and neither replaces the other (test/destinations.sh).
 - That a mat is what the arguments asked for, and that its footer alone gives its key.
 - That a footer goes on giving the same puzzle. test/printed_mats.sh pins 64 orders. They're a
   sample, so a change that only moves rare puzzles could get past them.

@@ -57,8 +57,9 @@ pub fn topping(placed: Topping) -> Html {
     """
 }
 
-// Each icon has to stay within `topping_radius` of (0, 0), and be hit by any line that comes within
-// `core_radius`. Their outlines differ, so that they can be told apart in black and white.
+// Each icon has to stay within `topping_radius` of (0, 0). A cut may be ruled from the edge of a
+// dot, so it also has to be hit by any line that comes within `core_radius` plus a dot's radius.
+// Their outlines differ, so that they can be told apart in black and white.
 pub fn icon(kind: Kind) -> Html {
   match kind {
     :pepperoni => """
@@ -71,20 +72,20 @@ pub fn icon(kind: Kind) -> Html {
       <path d="M-36-12Q-30-36-6-39" fill="none" stroke="#fffaf0" stroke-width="8"/>
       """
     :olive => """
-      <ellipse rx="39" ry="34" fill="none" stroke="#2e2a33" stroke-width="30"/>
-      <path d="M-37-14Q-28-33-6-35" fill="none" stroke="#8d8799" stroke-width="7"/>
+      <ellipse rx="42" ry="37" fill="none" stroke="#2e2a33" stroke-width="30"/>
+      <path d="M-40-15Q-30-36-6-38" fill="none" stroke="#8d8799" stroke-width="7"/>
       """
     :pepper => """
       <path d="M-23-23C-30-62 30-62 23-23C62-30 62 30 23 23C30 62-30 62-23 23C-62 30-62-30-23-23Z" fill="none" stroke="#25662b" stroke-width="22"/>
       <path d="M-23-23C-30-62 30-62 23-23C62-30 62 30 23 23C30 62-30 62-23 23C-62 30-62-30-23-23Z" fill="none" stroke="#7cc456" stroke-width="10"/>
       """
     :basil => """
-      <path d="M0-62C62-24 62 46 0 58C-62 46-62-24 0-62Z" fill="#3f9142" stroke="#1f5a28" stroke-width="6"/>
+      <path d="M0-62C66-30 66 50 0 58C-66 50-66-30 0-62Z" fill="#3f9142" stroke="#1f5a28" stroke-width="6"/>
       <path d="M0-36V52M0 34L26 12M0 34L-26 12M0 4L20-16M0 4L-20-16" fill="none" stroke="#b4e09c" stroke-width="5"/>
       """
     :pineapple => """
-      <path d="M-50-36Q0-66 50-36L28 52Q0 42-28 52Z" fill="#ffc21f" stroke="#a56a00" stroke-width="6"/>
-      <path d="M-24-28L-13 28M0-34V24M24-28L13 28" fill="none" stroke="#fff3bd" stroke-width="6"/>
+      <path d="M-55-29Q0-78 55-29L38 49Q0 39-38 49Z" fill="#ffc21f" stroke="#a56a00" stroke-width="6"/>
+      <path d="M-28-26L-18 26M0-36V24M28-26L18 26" fill="none" stroke="#fff3bd" stroke-width="6"/>
       """
   }
 }

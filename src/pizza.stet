@@ -6,7 +6,8 @@ pub const cheese_radius = 860
 // Every topping's picture fits in a circle of this radius.
 pub const topping_radius = 66
 
-// A line that comes this close to a topping's center plainly goes through it, whatever its shape.
+// A cut that comes this close to a topping's center goes through it, whatever its shape, and
+// wherever on its dots it's ruled from.
 pub const core_radius = 36
 
 // The answer's cuts leave this much room beside every topping, for a pencil that's a little off.
