@@ -29,7 +29,7 @@ with 24 marks can take half a minute or more.
 ## What's checked, proved and tested
 The search that proposes a puzzle isn't trusted. Its puzzle is **checked on every run,** before
 anything is drawn (src/puzzle.stet), and the command stops if the check fails. It's **proved** that
-nothing is drawn without that check, and that a puzzle which passes it keeps these rules:
+the mat and the key are only drawn from a puzzle that passed, and that it keeps these rules:
 - Wherever you point on the pizza, the answer's piece there has exactly the required toppings. So no
   piece is bare.
 - The answer's cuts are all different, and stay more than 1.5 mm from the circle that holds each
@@ -48,8 +48,8 @@ same pizza.
   point.
 - They look for a bare piece at every 1/12 mm, except in the outermost 1/12 mm of the crust.
 - They share some definitions with the check, so a slip in one would get past both: where the marks
-  are, which side of a cut a spot is on, how a piece's toppings are counted, what it takes for a
-  rival to work, and when circles are on the cheese and clear of each other.
+  are, which side of a cut a spot is on, how a piece's toppings are counted, when two sets of cuts
+  are the same, and when circles are on the cheese and clear of each other.
 
 **Only tested:**
 - Those definitions, and the drawing. A model with its own geometry reads the dots, numbers, legend

@@ -7,9 +7,8 @@ import ./pizza { Pizza, in_same_piece }
 // leave a crumb behind it, if the outermost unit were counted.
 const inner_radius = pizza_radius - 1
 
-pub spec fn is_on_pizza(spot: Point) -> Bool {
-  spot.squared_distance(center) <= inner_radius * inner_radius
-}
+// This has its own number, so that the search can't cover less and still be proved.
+pub spec fn is_on_pizza(spot: Point) -> Bool { spot.x * spot.x + spot.y * spot.y <= 999 * 999 }
 
 // Whether the piece that holds `spot` has a topping.
 pub fn is_topped(pizza: Pizza, cuts: [Cut], spot: Point) -> Bool {

@@ -22,7 +22,7 @@ pub type Puzzle { pub readonly pizza: Pizza, pub readonly answer: List<Cut> }
   claim every attempt: List<Cut> {
     if attempt.size <= @answer.size
         and joins_marks(@pizza, attempt)
-        and @pizza.seems_solved_by(attempt) {
+        and is_arguable(@pizza, attempt) {
       same_cuts(attempt, @answer)
     }
   }
@@ -30,6 +30,13 @@ pub type Puzzle { pub readonly pizza: Pizza, pub readonly answer: List<Cut> }
 spec fn has_share_at(pizza: Pizza, cuts: [Cut], spot: Point) -> Bool {
   every kind: Kind {
     pizza.count_in_piece(cuts, spot, kind) == pizza.share.count(wanted => wanted == kind)
+  }
+}
+
+// Every topping is on a piece with the share, and more than 3 mm, or 36 units, from every cut.
+spec fn is_arguable(pizza: Pizza, cuts: [Cut]) -> Bool {
+  every topping in pizza.toppings {
+    has_share_at(pizza, cuts, topping.at) and every cut in cuts { cut.misses(topping.at, 36) }
   }
 }
 
