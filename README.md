@@ -64,7 +64,7 @@ same pizza.
   check puts within 3 mm of a topping's center crosses its picture (src/art.tests).
 - That the mat and the key each arrive whole, and neither replaces the other (test/destinations.sh).
 - That a mat is what the arguments asked for, and that its footer alone gives its key.
-- That a footer goes on giving the same puzzle. test/printed_mats.sh pins 64 orders. They're a
+- That a footer goes on giving the same puzzle. test/printed_mats.sh pins 65 orders. They're a
   sample, so a change that only moves rare puzzles could get past them.
 - That the usual puzzles have wrong cuts that look tempting, and that the order of the toppings in a
   mat's file doesn't give the pieces away.

@@ -91,6 +91,9 @@ done <<'END'
 --seed 307002 --cuts 3 --marks 7 olive | 1-4 2-5 4-7, 2411368509
 --seed 416040 --cuts 4 --marks 16 basil olive basil pineapple | 3-13 4-12 5-11 8-16, 2951187571
 --seed 323001 --cuts 3 --marks 23 olive | 2-14 7-16 9-21, 896430670
+
+# That last one moves if hopeless_rivals is lowered, and this one if it's raised.
+--seed 9 --cuts 3 --marks 24 olive | 5-14 7-20 12-24, 4131041826
 END
 
 [ "$failures" -eq 0 ]
