@@ -55,7 +55,7 @@ same pizza.
 - Those definitions, and the drawing. A model with its own geometry reads the dots, numbers, legend
   and pictures off a mat's SVG, and tries every set of cuts (src/printed.tests). It has to find just
   the answer that the key lists, 1.5 mm clear of any topping's ink. It runs on generated orders of
-  two to four cuts and on a few extreme ones, but not on four cuts with more than 15 marks.
+  two to four cuts and on a few extreme ones. Only two have four cuts and more than 15 marks.
 - That the key's small pizza, pencil lines, slices and gap numbers match that mat and that answer,
   and that no two slices touch (src/printed_key.tests). Where a number is depends on the font, so
   that's an estimate.

@@ -87,6 +87,8 @@ test "a diner solves the sparsest and the most crowded mats" {
       Order { seed: 139, cuts: 4, marks: 6, share: [:pepper, :pepper] },
       Order { seed: 141, cuts: 4, marks: 8, share: [:olive] },
       Order { seed: 148, cuts: 4, marks: 15, share: [:pepperoni, :mushroom, :olive] },
+      Order { seed: 555578, cuts: 4, marks: 18, share: List.filled(5, Kind.mushroom) },
+      Order { seed: 246616, cuts: 4, marks: 24, share: List.filled(4, Kind.mushroom) },
     )
   )
 }
