@@ -7,7 +7,13 @@
 - What are "the required toppings"? Every piece gets the same share, which the user chooses. It has
   at most five toppings, which already crowds a pizza with three cuts.
 - Does "only one set of cuts works" cover sets with more cuts than the mat asks for? It's taken not
-  to. It does cover sets with fewer.
+  to. It does cover sets with fewer. About 1 usual mat in 250 can also be shared out with four cuts,
+  and most mats with one topping and two or three cuts can with an extra cut.
+- Should a mat be refused if its only clear lanes between the toppings are the answer's? It's printed
+  today, though that falls short of rule 5. It happens on crowded mats, mostly with four or five
+  toppings on 6 or 7 marks. Refusing them would break rule 7 for those seeds.
+- Should the command try another seed when it chose the seed itself and found no puzzle? Today it
+  exits with 1. Trying again would rescue some crowded orders, and make hopeless ones slower to fail.
 
 ## Rules that must always hold
 1. When I make the answer's cuts, every piece has exactly the toppings that the mat asks for. No

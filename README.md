@@ -21,10 +21,13 @@ Build it with `stet build`, and then:
 | `-o`, `--out FILE` | Where the mat goes | standard output |
 | `--key FILE` | Where the key goes | no key |
 
+Print the sheets in landscape, at full size. The millimeters below shrink with the sheet.
+
 It exits with 1 if it finds no puzzle, with 2 for a wrong argument, and with 3 if it can't save.
-It seldom finds room for five toppings with four cuts, and can seldom rule out a second answer for
-one topping with two cuts and 19 marks or more. The usual puzzle takes about 30 ms, and four cuts
-with 24 marks can take half a minute or more.
+It seldom finds room for five toppings with four cuts, or with three cuts on 8 or 9 marks. Four
+toppings with four cuts can fail too. It can seldom rule out a second answer for one topping with two
+cuts and 19 marks or more. The usual puzzle takes about 30 ms, and four cuts with 24 marks can take
+half a minute or more.
 
 ## What's checked, proved and tested
 The search that proposes a puzzle isn't trusted. Its puzzle is **checked on every run,** before
@@ -65,6 +68,8 @@ same pizza.
 - That the mat and the key each arrive whole, and neither replaces the other (test/destinations.sh).
 - That a mat is what the arguments asked for, and that its footer alone gives its key.
 - That a footer goes on giving the same puzzle. test/printed_mats.sh pins 65 orders. They're a
-  sample, so a change that only moves rare puzzles could get past them.
+  sample, so a change that only moves rare puzzles could get past them. Seeds also depend on the last
+  bits of the toolchain's sine, and on its `Rng.between`, and it doesn't promise to keep either. So
+  keep the build that made your mats until a new toolchain passes that script.
 - That the usual puzzles have wrong cuts that look tempting, and that the order of the toppings in a
-  mat's file doesn't give the pieces away.
+  mat's file doesn't give the pieces away. A crowded puzzle may have no such cuts (see NOTES.md).
