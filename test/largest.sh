@@ -9,8 +9,8 @@ for cut in '1 to 11' '3 to 17' '8 to 16' '12 to 21'; do grep -q ">Cut from $cut<
 "$PROGRAM" --seed 1 --marks 24 --out mat.svg pepperoni mushroom pepper basil pineapple
 [ "$(grep -c 'class="pineapple"' mat.svg)" -eq 6 ]
 
-# With everything at its limit, the search finds no room, and says so.
+# With everything at its limit, the search finds no room, and doesn't ask for more marks.
 code=0
 "$PROGRAM" --seed 1 --cuts 4 --marks 24 olive basil pepper mushroom pineapple 2> err || code=$?
 [ "$code" -eq 1 ]
-grep -q 'too thin' err
+grep -q 'too thin for its toppings; try fewer cuts or toppings$' err
