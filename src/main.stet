@@ -2,8 +2,9 @@ import cli
 import io
 import ./geometry { CutCount, MarkCount }
 import ./key
-import ./maker { NoPuzzle, Order }
+import ./maker { Order }
 import ./mat
+import ./no_puzzle { NoPuzzle }
 import ./pizza { Kind, Share, max_share }
 
 const usual_share: Share = [:pepperoni, :mushroom, :olive]
@@ -35,14 +36,16 @@ claim before key.svg(order, puzzle) {
   maker.make(order) returned puzzle and last mat.svg(order, puzzle.pizza) returned _
 }
 
-fn run(options: Options) {
-  order = Order {
-    seed: options.seed else u32(Random.below(1_000_000)),
-    cuts: options.cuts,
-    marks: options.marks,
-    share: if options.toppings.is_empty() { usual_share } else { options.toppings },
+fn Options.order(self) -> Order {
+  Order {
+    seed: @seed else u32(Random.below(1_000_000)),
+    cuts: @cuts,
+    marks: @marks,
+    share: if @toppings.is_empty() { usual_share } else { @toppings },
   }
+}
 
+fn run(options: Options, order: Order) {
   puzzle = maker.make(order)
 
   // Saving the mat makes a new file. So it can join two names that led nowhere, or part its own
@@ -63,9 +66,10 @@ fn Options.has_one_destination(self) -> Bool {
 
 fn main() -> u8 {
   options = cli.read<Options>("pizza-cuts") catch e { return cli.report(e) }
-  run(options) catch e {
+  order = options.order()
+  run(options, order) catch e {
     return match e {
-      NoPuzzle(reason) => io.report(1, "pizza-cuts: {reason.message}")
+      NoPuzzle(reason) => io.report(1, "pizza-cuts: {reason.message(order)}")
       OneDestination(_) =>
         io.report(2, "pizza-cuts: --key is where the mat goes, so only the mat was written")
       io.Error(reason) => io.report(3, "pizza-cuts: {reason}")

@@ -5,6 +5,7 @@
 import random { Rng }
 import ./geometry { Cut, CutCount, Mark, MarkCount, all_cuts, marks_around, piece_count }
 import ./layout { Layout, scatter }
+import ./no_puzzle { NoPuzzle }
 import ./pizza { Pizza, Share, topping_radius }
 import ./puzzle { Puzzle }
 import ./rivals
@@ -22,11 +23,6 @@ const hopeless_rivals = 2000
 const tempting_per_cut = 5
 
 pub data Order { seed: u32, cuts: CutCount, marks: MarkCount, share: Share }
-
-pub table NoPuzzle | message: LogLine {
-  pieces_too_thin  | "every layout tried had a piece too thin for its toppings; try fewer cuts or toppings, or more marks"
-  too_many_answers | "every layout tried had a second answer; try fewer marks or more toppings"
-}
 
 // A sheet's instructions, legend and footer are written from the order, so they're only true of a
 // pizza and an answer that match it.

@@ -1,4 +1,3 @@
-import ./maker { NoPuzzle, Order }
 import ./pizza { Kind }
 
 // Reads "…; try fewer cuts or toppings" as "fewer cuts" and "fewer toppings".
@@ -42,9 +41,22 @@ test "every message suggests just the helpful changes that the limits allow" {
     for marks in 6..=24 {
       for toppings in 1..=5 {
         order = Order { seed: 1, cuts, marks, share: List.filled(toppings, Kind.olive) }
-        expect changes_in(reason.message.unquoted())
+        expect changes_in(reason.message(order).unquoted())
           == helpful_changes(reason).filter(change => is_allowed(change, order))
       }
     }
   }
+}
+
+fn advice(reason: NoPuzzle, cuts: CutCount, marks: MarkCount, toppings: Size) -> Text? {
+  order = Order { seed: 1, cuts, marks, share: List.filled(toppings, Kind.olive) }
+  reason.message(order).unquoted().cut_text("; ").1
+}
+
+test advice {
+  :pieces_too_thin, 4, 23, 5 => "try fewer cuts or toppings, or more marks"
+  :pieces_too_thin, 4, 24, 5 => "try fewer cuts or toppings"
+  :pieces_too_thin, 2, 6, 5  => "try fewer toppings or more marks"
+  :pieces_too_thin, 2, 24, 1 => none
+  :too_many_answers, 2, 6, 1 => "try more toppings"
 }
