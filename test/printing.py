@@ -44,13 +44,19 @@ if not shutil.which("chromium"):
     Path(os.environ["SKIP_FILE"]).write_text("Chromium isn't installed")
     sys.exit()
 
-orders = ["--seed 6"]
+# Each number of cuts, from the emptiest sheet to the longest legend and footer.
+orders = [
+    "--seed 0 --cuts 2 --marks 6 olive",
+    "--seed 6",
+    "--seed 148 --cuts 4 --marks 15",
+    "--seed 4294967295 --cuts 2 --marks 24 pepperoni mushroom pepper basil pineapple",
+]
 
 failed = False
 for order in orders:
     arguments = f"{order} --out mat.svg --key key.svg".split()
     subprocess.run([os.environ["PROGRAM"], *arguments], check=True)
-    for sheet in ["mat.svg"]:
+    for sheet in ["mat.svg", "key.svg"]:
         pdf = printed(sheet)
         if page_sizes(pdf) != [(297, 210)] or sheet_size(pdf) != (297, 210):
             print(f"{order}: {sheet} is {sheet_size(pdf)} mm, on pages of {page_sizes(pdf)} mm")
