@@ -21,7 +21,10 @@ Build it with `stet build`, and then:
 | `-o`, `--out FILE` | Where the mat goes | standard output |
 | `--key FILE` | Where the key goes | no key |
 
-Print the sheets in landscape, at full size. The millimeters below shrink with the sheet.
+In Chromium, or another browser that lets a file choose its page, each sheet prints as one A4
+landscape page at full size, with no setting changed. Elsewhere, set A4 paper, landscape, no margins,
+no headers or footers, and a scale of 100% ("actual size", not "fit to page"). The checkered border
+should be 286 mm wide. If it's less, the millimeters below have shrunk with it.
 
 It exits with 1 if it finds no puzzle, with 2 for a wrong argument, and with 3 if it can't save.
 It seldom finds room for five toppings with four cuts, or with three cuts on 8 or 9 marks. Four
@@ -66,6 +69,8 @@ same pizza.
   wherever on its dots a cut is ruled from, the answer's cuts miss every picture, and a cut that the
   check puts within 3 mm of a topping's center crosses its picture (src/art.tests).
 - That the mat and the key each arrive whole, and neither replaces the other (test/destinations.sh).
+- That Chromium prints each sheet to PDF as one A4 landscape page at full size (test/printing.py,
+  which is skipped without Chromium). No other browser is tried.
 - That a mat is what the arguments asked for, and that its footer alone gives its key.
 - That a footer goes on giving the same puzzle. test/printed_mats.sh pins 65 orders. They're a
   sample, so a change that only moves rare puzzles could get past them. Seeds also depend on the last

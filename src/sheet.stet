@@ -5,12 +5,17 @@ import ./geometry { CutCount }
 import ./maker { Order }
 import ./pizza { Kind, Share }
 
+// The sheet fills its page, so a browser would shrink it to make room for any margin. Inside an
+// SVG, a style is read as markup, so keep < and & out of it.
+const page_setup: Html = "<style>@page \{ size: A4 landscape; margin: 0 }</style>"
+
 // Returns a whole SVG file. The text in `content` belongs on the left, from x = 220 to 1080.
 pub fn svg(order: Order, content: Html) -> Text {
   count = count_word(order.cuts)
   toppings = order.share.map(kind => kind.name).join(" ")
   page: Html = """
     <svg xmlns="http://www.w3.org/2000/svg" width="297mm" height="210mm" viewBox="0 0 3564 2520" font-family="Georgia, 'Times New Roman', serif" fill="#3b2a20" stroke-linecap="round" stroke-linejoin="round">
+    {page_setup}
     <rect width="3564" height="2520" fill="#fff"/>
     <g fill="none" stroke-width="24" stroke-linecap="butt" stroke-linejoin="miter">
     <rect x="78" y="72" width="3408" height="2376" stroke="#f6d3cc"/>
