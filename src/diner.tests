@@ -134,33 +134,48 @@ pub fn Mat.is_share(self, toppings: [Topping]) -> Bool {
 // Returns every set of cuts, up to the number that the mat asks for, that a diner could argue for.
 // A cut may graze a topping, as long as it's over 3 mm from its center, and a piece may be bare.
 pub fn Mat.arguable_answers(self) -> List<List<Cut>> {
-  var lanes = List<Lane>()
+  var splits = List<Split>()
   for from in 1..@pizza.dots.size {
     for to in from + 1..=@pizza.dots.size {
       distances = @pizza.toppings.map(topping => @pizza.distance((from, to), topping.at))
       if distances.all(distance => distance.abs() > 3.0 + rounding) {
-        lanes.push(Lane { cut: (from, to), sides: distances.map(distance => Int(distance > 0.0)) })
+        splits.push(Split { cut: (from, to), sides: distances.map(distance => Int(distance > 0.0)) })
       }
     }
   }
 
-  @answers_from([], List.filled(@pizza.toppings.size, 0), lanes)
+  @answers_from([], List.filled(@pizza.toppings.size, 0), splits)
 }
 
-// An upright cut can be exactly 3 mm from a center, which floating point may get wrong.
+// Returns the cuts that have toppings on both sides, and are over 5.5 mm from every center.
+pub fn Pizza.lanes(self) -> List<Cut> {
+  var lanes = List<Cut>()
+  for from in 1..@dots.size {
+    for to in from + 1..=@dots.size {
+      distances = @toppings.map(topping => @distance((from, to), topping.at))
+      left = distances.count(distance => distance < -5.5 - rounding)
+      right = distances.count(distance => distance > 5.5 + rounding)
+      if left > 0 and right > 0 and left + right == distances.size { lanes.push((from, to)) }
+    }
+  }
+
+  lanes
+}
+
+// An upright cut can be exactly 3 or 5.5 mm from a center, which floating point may get wrong.
 const rounding = 1e-9
 
-data Lane { cut: Cut, sides: List<Int> }
+data Split { cut: Cut, sides: List<Int> }
 
 // `pieces` says which piece each topping is on, once the chosen cuts are made.
-fn Mat.answers_from(self, chosen: [Cut], pieces: [Int], lanes: [Lane]) -> List<List<Cut>> {
+fn Mat.answers_from(self, chosen: [Cut], pieces: [Int], splits: [Split]) -> List<List<Cut>> {
   var answers = List<List<Cut>>()
   if pieces.all(piece => @has_share(piece, pieces)) { answers.push(chosen) }
   if chosen.size == @cut_count { return answers }
 
-  for index, lane in lanes {
-    split = List.filled_by(pieces.size, at => 2 * pieces[at] + lane.sides[at])
-    answers += @answers_from(chosen + [lane.cut], split, lanes[index + 1..])
+  for index, split in splits {
+    parts = List.filled_by(pieces.size, at => 2 * pieces[at] + split.sides[at])
+    answers += @answers_from(chosen + [split.cut], parts, splits[index + 1..])
   }
 
   answers

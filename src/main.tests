@@ -103,3 +103,18 @@ test "the key never replaces the mat" with scenarios {
     expect read_file("mat.svg") == run_command("--seed 7").stdout
   })
 }
+
+// Runs the command with no --seed, and has it draw `seed` as the first to try.
+fn run_drawing(seed: Int, arguments: Str) -> CommandResult {
+  Random.below.answer_next(seed)
+  run_command(arguments)
+}
+
+fn lanes_on(mat_file: Str) -> List<(Int, Int)> { read_mat(read_sheet(mat_file)).pizza.lanes() }
+
+test "a giveaway isn't handed out unasked" with scenarios {
+  with_tool(() => {
+    printed = run_drawing(4916, "--marks 10 pepper basil mushroom pepperoni").stdout
+    expect lanes_on(printed) != [(1, 6), (3, 9), (4, 8)]
+  })
+}
