@@ -139,7 +139,10 @@ pub fn Mat.arguable_answers(self) -> List<List<Cut>> {
     for to in from + 1..=@pizza.dots.size {
       distances = @pizza.toppings.map(topping => @pizza.distance((from, to), topping.at))
       if distances.all(distance => distance.abs() > 3.0 + rounding) {
-        splits.push(Split { cut: (from, to), sides: distances.map(distance => Int(distance > 0.0)) })
+        splits.push(Split {
+          cut: (from, to),
+          sides: distances.map(distance => Int(distance > 0.0)),
+        })
       }
     }
   }

@@ -2,6 +2,7 @@ import cli
 import io
 import ./geometry { CutCount, MarkCount }
 import ./key
+import ./lanes { has_wrong_lane }
 import ./maker { Order }
 import ./mat
 import ./no_puzzle { NoPuzzle }
@@ -36,6 +37,9 @@ claim before key.svg(order, puzzle) {
   maker.make(order) returned puzzle and last mat.svg(order, puzzle.pizza) returned _
 }
 
+// No mat gets around the claim on `run`.
+claim never uses mat.svg except [run]
+
 fn Options.order(self) -> Order {
   Order {
     seed: @seed else u32(Random.below(1_000_000)),
@@ -46,6 +50,13 @@ fn Options.order(self) -> Order {
 }
 
 fn run(options: Options, order: Order) {
+  // A mat whose seed the command chose is never a giveaway.
+  claim before mat.svg(_, shown) {
+    if options.seed is none {
+      any maker.make(_) returned made { shown == made.pizza and has_wrong_lane(made) }
+    }
+  }
+
   puzzle = maker.make(order)
 
   // Saving the mat makes a new file. So it can join two names that led nowhere, or part its own
