@@ -45,6 +45,8 @@ pub fn all_cuts(marks: [Mark]) -> List<Cut> {
     if marks.has(cut.from) and marks.has(cut.to) { result.has(cut) }
   }
 
+  claim every cut in result { marks.has(cut.from) and marks.has(cut.to) }
+
   var cuts = List<Cut>()
   for first, from in marks {
     invariant every cut: Cut {

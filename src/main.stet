@@ -2,11 +2,12 @@ import cli
 import io
 import ./geometry { CutCount, MarkCount }
 import ./key
-import ./lanes { has_wrong_lane }
+import ./lanes { has_wrong_lane, is_giveaway }
 import ./maker { Order }
 import ./mat
 import ./no_puzzle { NoPuzzle }
 import ./pizza { Kind, Share, max_share }
+import ./seeds
 
 const usual_share: Share = [:pepperoni, :mushroom, :olive]
 
@@ -40,16 +41,16 @@ claim before key.svg(order, puzzle) {
 // No mat gets around the claim on `run`.
 claim never uses mat.svg except [run]
 
-fn Options.order(self) -> Order {
+fn Options.first_order(self) -> Order {
   Order {
-    seed: @seed else u32(Random.below(1_000_000)),
+    seed: @seed else seeds.draw(),
     cuts: @cuts,
     marks: @marks,
     share: if @toppings.is_empty() { usual_share } else { @toppings },
   }
 }
 
-fn run(options: Options, order: Order) {
+fn run(options: Options, first: Order) {
   // A mat whose seed the command chose is never a giveaway.
   claim before mat.svg(_, shown) {
     if options.seed is none {
@@ -57,7 +58,11 @@ fn run(options: Options, order: Order) {
     }
   }
 
-  puzzle = maker.make(order)
+  (order, puzzle) = if options.seed is none {
+    seeds.choose(first, tried => maker.make(tried))
+  } else {
+    (copy first, maker.make(first))
+  }
 
   // Saving the mat makes a new file. So it can join two names that led nowhere, or part its own
   // name from a standard output that's still on the old file.
@@ -65,8 +70,15 @@ fn run(options: Options, order: Order) {
   io.save_or_print(options.out?.path(), add => add(mat.svg(order, puzzle.pizza)))
   if had_one_destination or options.has_one_destination() { fail OneDestination {} }
 
-  key_path = options.key?.path() else return
-  io.save_or_print(key_path, add => add(key.svg(order, puzzle)))
+  if options.key?.path() is some(key_path) {
+    io.save_or_print(key_path, add => add(key.svg(order, puzzle)))
+  }
+
+  if is_giveaway(puzzle) {
+    Log.line(
+      "pizza-cuts: this mat is a giveaway, as its only lanes are the answer's; try another seed"
+    )
+  }
 }
 
 // Whether the mat and the key are both sent to one file or stream that exists now.
@@ -77,7 +89,7 @@ fn Options.has_one_destination(self) -> Bool {
 
 fn main() -> u8 {
   options = cli.read<Options>("pizza-cuts") catch e { return cli.report(e) }
-  order = options.order()
+  order = options.first_order()
   run(options, order) catch e {
     return match e {
       NoPuzzle(reason) => io.report(1, "pizza-cuts: {reason.message(order)}")

@@ -7,6 +7,7 @@ import ./pizza { max_share }
 pub table NoPuzzle | problem: LogLine {
   pieces_too_thin  | "every layout tried had a piece too thin for its toppings"
   too_many_answers | "every layout tried had a second answer"
+  only_giveaways   | "every puzzle found was a giveaway"
 }
 
 type Quantity = cuts | marks | toppings
@@ -16,6 +17,7 @@ pub fn NoPuzzle.message(self, order: Order) -> LogLine {
   (to_lower, to_raise): (List<Quantity>, List<Quantity>) = match self {
     :pieces_too_thin => ([:cuts, :toppings], [:marks])
     :too_many_answers => ([:marks], [:toppings])
+    :only_giveaways => ([:toppings], [])
   }
 
   fewer = to_lower.filter(quantity => can_change(order, quantity, -1))

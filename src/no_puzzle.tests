@@ -32,6 +32,7 @@ fn helpful_changes(reason: NoPuzzle) -> List<Text> {
   match reason {
     :pieces_too_thin => ["fewer cuts", "fewer toppings", "more marks"]
     :too_many_answers => ["fewer marks", "more toppings"]
+    :only_giveaways => ["fewer toppings"]
   }
 }
 
