@@ -17,9 +17,13 @@ Build it with `stet build`, and then:
 | `TOPPING...` | Up to five toppings for each piece, from pepperoni, mushroom, olive, pepper, basil and pineapple. They may repeat | pepperoni mushroom olive |
 | `--cuts N` | 2 to 4 cuts | 3 |
 | `--marks N` | 6 to 24 marks | 18 |
-| `--seed N` | Which puzzle. A mat's footer has all that's needed to make it again, or to make its key later | random |
+| `--seed N` | Which puzzle. A mat's footer has all that's needed to make it again, or to make its key later | random, and never a giveaway |
 | `-o`, `--out FILE` | Where the mat goes | standard output |
 | `--key FILE` | Where the key goes | no key |
+
+A *giveaway* is a puzzle whose only clear lanes between the toppings are the answer's cuts. With no
+`--seed`, the command passes over those, and over seeds that give no puzzle. It gives up after 20
+seeds, or five with no puzzle. With `--seed`, it writes a giveaway all the same, and warns you.
 
 In Chromium, or another browser that lets a file choose its page, each sheet prints as one A4
 landscape page at full size, with no setting changed. Elsewhere, set A4 paper, landscape, no margins,
@@ -27,10 +31,10 @@ no headers or footers, and a scale of 100% ("actual size", not "fit to page"). T
 should be 286 mm wide. If it's less, the millimeters below have shrunk with it.
 
 It exits with 1 if it finds no puzzle, with 2 for a wrong argument, and with 3 if it can't save.
-It seldom finds room for five toppings with four cuts, or with three cuts on 8 or 9 marks. Four
-toppings with four cuts can fail too. It can seldom rule out a second answer for one topping with two
-cuts and 19 marks or more. The usual puzzle takes about 30 ms, and four cuts with 24 marks can take
-half a minute or more.
+Few seeds find room for five toppings with four cuts, or with three cuts on 8 or 9 marks. Four
+toppings with four cuts can fail too. Few rule out a second answer for one topping with two cuts and
+19 marks or more. The usual puzzle takes about 30 ms, and four cuts with 24 marks can take half a
+minute or more for each seed that's tried.
 
 ## What's checked, proved and tested
 The search that proposes a puzzle isn't trusted. Its puzzle is **checked on every run,** before
@@ -47,6 +51,9 @@ the mat and the key are only drawn from a puzzle that passed, and that it keeps 
 It's also proved, with no check at run time, that the toppings, marks and number of cuts that the
 sheets' wording is written from are the puzzle's, and that the mat and the key are drawn from the
 same pizza.
+
+With no `--seed`, each puzzle is also **checked** for a lane besides the answer's cuts. It's **proved**
+that this check finds one just when there is one, and that no such mat is drawn unless it did.
 
 **Where the proofs stop:**
 - They say nothing of whether a puzzle is found, or which one.
@@ -71,10 +78,14 @@ same pizza.
 - That the mat and the key each arrive whole, and neither replaces the other (test/destinations.sh).
 - That Chromium prints each sheet to PDF as one A4 landscape page at full size (test/printing.py,
   which is skipped without Chromium). No other browser is tried.
-- That a mat is what the arguments asked for, and that its footer alone gives its key.
+- That a mat is what the arguments asked for, and that its footer alone gives it and its key again,
+  also after other seeds were passed over.
+- When the command gives up on seeds, and with which message (src/seeds.tests). That just the
+  giveaways get the warning, and that no advice goes past the limits (src/no_puzzle.tests).
 - That a footer goes on giving the same puzzle. test/printed_mats.sh pins 65 orders. They're a
   sample, so a change that only moves rare puzzles could get past them. Seeds also depend on the last
   bits of the toolchain's sine, and on its `Rng.between`, and it doesn't promise to keep either. So
   keep the build that made your mats until a new toolchain passes that script.
 - That the usual puzzles have wrong cuts that look tempting, and that the order of the toppings in a
-  mat's file doesn't give the pieces away. A crowded puzzle may have no such cuts (see NOTES.md).
+  mat's file doesn't give the pieces away. A crowded puzzle may have no such cuts, since one wrong
+  lane, however unlikely it looks, keeps it from being a giveaway.
