@@ -53,7 +53,7 @@ sheets' wording is written from are the puzzle's, and that the mat and the key a
 same pizza.
 
 With no `--seed`, each puzzle is also **checked** for a lane besides the answer's cuts. It's **proved**
-that this check finds one just when there is one, and that no such mat is drawn unless it did.
+that this check finds one just when there is one, and that the mat is only drawn if it does.
 
 **Where the proofs stop:**
 - They say nothing of whether a puzzle is found, or which one.
