@@ -9,7 +9,11 @@
 5. The mat doesn't show the answer, and a mat whose seed the command chose is never a giveaway.
 6. The key shows the pizza that's on my mat, with the answer's slices pulled apart.
 7. The footer of a mat that I've printed gives me that pizza and its key, in every later version.
-   That's also so where other seeds were passed over first.
+   That's also so where other seeds were passed over first, and for any mat or key of a pack.
+8. A pack has exactly as many mats as I asked for. No two have the same answer, none is a giveaway,
+   and each keeps the rules above.
+9. The key and the answer line with my mat's number are my mat's.
+10. The first mat's footer with `--pack N` gives me the whole pack again, in every later version.
 
 ## Other rules that a user would notice
 - A mat has 2 to 4 cuts and 6 to 24 marks. Every piece gets the same share, of at most five toppings.
@@ -20,12 +24,27 @@
   gives up after 20 different seeds, or as soon as five in all have given no puzzle. It then writes
   nothing and exits with 1. If it met a giveaway it says so, and otherwise gives the last seed's
   message.
-- With `--seed`, only that seed is tried. A giveaway is still written, and the exit code is 0. One
-  line on standard error says so, once the sheets are written. Any other success leaves it empty.
+- With `--seed` and no `--pack`, only that seed is tried. A giveaway is still written, and the exit
+  code is 0. One line on standard error says so, once the sheets are written. Any other success leaves
+  it empty.
+- A pack has 1 to 100 mats, with the same cut count, marks and toppings. Its seeds rise from `--seed`,
+  or from a random one below a million. They go on past 999999, and after 4294967295 comes 0.
+- A pack silently passes over any seed, even the one given, that gives no puzzle, a giveaway, or the
+  answer of a mat already kept. Answers are the same if their cuts join the same pairs of numbers.
+- Until a pack has its first mat, it gives up as a single mat with no `--seed` does. After that, it
+  gives up once it has passed over 100 seeds since the last mat kept, or as soon as 20 of those have
+  given no puzzle, and says how to make the mats that it found. Either way it exits with 1, and writes
+  and replaces nothing.
+- A pack's mats are one HTML file, and so are its keys, even for a pack of one. Neither has a script or
+  needs another file. Each page is that seed's single sheet, with "Mat 1", "Mat 2" and so on in its top
+  right corner, in type of at least 6 mm and clear of everything else.
+- `--answers` needs `--pack`. Its one SVG page names the cut count, marks and toppings, and has a line
+  for each mat in order, with the cuts in the key's order. The lines run down up to three columns, in
+  type of at least 3 mm. Nothing overlaps or is cut off.
 - No message suggests a change that the limits forbid. So with one topping, even the message about
   giveaways leaves out "try fewer toppings".
-- The mat and the key each print as one A4 landscape page at full size, with no setting changed, in a
-  browser that lets a file choose its page.
+- Each mat, each key and the answers print as one A4 landscape page at full size, with no setting
+  changed, in a browser that lets a file choose its page. A pack has no other pages.
 - On A4, the answer's cuts miss every topping by at least 1.5 mm.
 - A rival only counts as spoiled if a piece that has toppings has the wrong ones, or if a cut passes
   within 3 mm of a topping's center.
@@ -36,6 +55,7 @@
   three of them cross at one point.
 - A piece is too thin if the search can't place its share in it. The search gives up after a fixed
   number of tries, so a crowded order can fail with one seed and work with another.
-- Files are replaced without asking. If the mat and the key are sent to one file or stream, by any
-  name or by a shell's `>`, only the mat is written, and the exit code is 2.
-- The mat is written first, and stays if the key then can't be saved.
+- Files are replaced without asking. The mats are written first, then the keys, then the answers. If
+  one would go to the same file or stream as an earlier one, by any name or by a shell's `>`, the
+  command stops there, names that option and exits with 2. If one can't be saved, it stops and exits
+  with 3. What's already written stays.
