@@ -59,7 +59,7 @@ fn run(options: Options, first: Order) {
   }
 
   (order, puzzle) = if options.seed is none {
-    seeds.choose(first, tried => maker.make(tried))
+    seeds.choose(first, :short, tried => maker.make(tried))
   } else {
     (copy first, maker.make(first))
   }
