@@ -11,10 +11,13 @@ import ./sheet
 // How far a slice moves back from each cut.
 const half_gap = 45.0
 
-pub fn svg(order: Order, puzzle: Puzzle) -> Text {
+pub fn svg(order: Order, puzzle: Puzzle, mat_number: Int? = none) -> Text {
+  // A pack's keys share one file, where a repeated id would clip a slice to another key's outline.
+  // No key has as many as 100 slices.
+  first_id = 100 * (mat_number else 0)
   var slices = List<Html>()
   for index, piece in pieces.find(puzzle.pizza.marks, puzzle.answer) {
-    slices.push(slice(index, piece, puzzle.pizza))
+    slices.push(slice(first_id + index, piece, puzzle.pizza))
   }
 
   ends =
@@ -23,7 +26,7 @@ pub fn svg(order: Order, puzzle: Puzzle) -> Text {
   // Shrinks the slices and their numbers to the room that the whole pizza has on the mat.
   scale = 1080.0 / (1080.0 + half_gap * F64(puzzle.answer.size))
 
-  sheet.svg(order, """
+  sheet.svg(order, mat_number, """
     <text x="220" y="670" font-size="58" font-style="italic">The answer: {slices.size} fair pieces</text>
     {list_of_cuts(puzzle.answer)}
     <g transform="translate(620 1700) scale(0.37)">{ruled_pizza(puzzle)}</g>
@@ -57,14 +60,14 @@ fn pencil_line(cut: Cut) -> Html {
     """
 }
 
-fn slice(index: Int, piece: Piece, pizza: Pizza) -> Html {
+fn slice(id: Int, piece: Piece, pizza: Pizza) -> Html {
   outline = art.points(piece.outline)
   toppings = pizza.toppings.filter(topping => piece.holds(topping.at))
   """
     <g class="slice" transform="{art.translate(pull(piece))}">
-    <clipPath id="slice{index}"><polygon points="{outline}"/></clipPath>
+    <clipPath id="slice{id}"><polygon points="{outline}"/></clipPath>
     <polygon points="{outline}" transform="translate(8 14)" fill="#b9793a"/>
-    <g clip-path="url(#slice{index})">{art.base()}</g>
+    <g clip-path="url(#slice{id})">{art.base()}</g>
     <polygon points="{outline}" fill="none" stroke="#b9793a" stroke-width="6"/>
     {toppings.map(topping => art.topping(topping))}
     </g>

@@ -6,6 +6,7 @@ import ./lanes { has_wrong_lane, is_giveaway }
 import ./maker { Order }
 import ./mat
 import ./no_puzzle { NoPuzzle }
+import ./pack { PackSize, TooFewMats }
 import ./pizza { Kind, Share, max_share }
 import ./seeds
 
@@ -18,13 +19,18 @@ data Options {
   cuts: CutCount = 3,     // how many cuts
   marks: MarkCount = 18,  // how many marks on the crust
   seed: u32?,             // the number on a mat, to make it again (default: a new puzzle)
+  pack: PackSize?,        // make this many mats with different answers, as one HTML file
   out: cli.File?,         // save the mat here, and don't print it
   key: cli.File?,         // save the answer key here
 } where toppings.size <= max_share, "a piece can have at most 5 toppings"
 
 Options is cli.Cli { toppings as "TOPPING", out as "-o --out" }
 
-type OneDestination {}
+// An option that leads to the same file or stream as an earlier output.
+table OneDestination | message: LogLine {
+  key                | "--key is where the mat goes, so only the mat was written"
+  keys               | "--key is where the mats go, so only the mats were written"
+}
 
 // The mat shows a checked puzzle, and its instructions, legend and footer are that puzzle's.
 claim before mat.svg(order, shown) {
@@ -33,13 +39,17 @@ claim before mat.svg(order, shown) {
   }
 }
 
-// The key is for the same order and the same pizza as the mat.
-claim before key.svg(order, puzzle) {
-  maker.make(order) returned puzzle and last mat.svg(order, puzzle.pizza) returned _
+// A key is for the same order and the same pizza as the mat with its number, or as the single mat.
+claim before key.svg(order, puzzle, number) {
+  maker.make(order) returned puzzle
+    and mat.svg(order, puzzle.pizza, number) returned _
+    and every mat.svg(mat_order, shown, mat_number) returned _ {
+      if mat_number == number { mat_order == order and shown == puzzle.pizza }
+    }
 }
 
-// No mat gets around the claim on `run`.
-claim never uses mat.svg except [run]
+// No mat gets around the claims on `run` and `run_pack`.
+claim never uses mat.svg except [run, run_pack]
 
 fn Options.first_order(self) -> Order {
   Order {
@@ -68,7 +78,7 @@ fn run(options: Options, first: Order) {
   // name from a standard output that's still on the old file.
   had_one_destination = options.has_one_destination()
   io.save_or_print(options.out?.path(), add => add(mat.svg(order, puzzle.pizza)))
-  if had_one_destination or options.has_one_destination() { fail OneDestination {} }
+  if had_one_destination or options.has_one_destination() { fail OneDestination.key }
 
   if options.key?.path() is some(key_path) {
     io.save_or_print(key_path, add => add(key.svg(order, puzzle)))
@@ -81,6 +91,24 @@ fn run(options: Options, first: Order) {
   }
 }
 
+fn run_pack(options: Options, first: Order, size: PackSize) {
+  // No mat in a pack is a giveaway.
+  claim before mat.svg(_, shown) {
+    any maker.make(_) returned made { shown == made.pizza and has_wrong_lane(made) }
+  }
+
+  chosen = pack.make(first, size)
+
+  // As in `run`, names are compared both before and after the saves that could change them.
+  had_one_destination = options.has_one_destination()
+  io.save_or_print(options.out?.path(), add => add(chosen.mats_html()))
+  if had_one_destination or options.has_one_destination() { fail OneDestination.keys }
+
+  if options.key?.path() is some(key_path) {
+    io.save_or_print(key_path, add => add(chosen.keys_html()))
+  }
+}
+
 // Whether the mat and the key are both sent to one file or stream that exists now.
 fn Options.has_one_destination(self) -> Bool {
   key_path = @key?.path() else return false
@@ -90,11 +118,13 @@ fn Options.has_one_destination(self) -> Bool {
 fn main() -> u8 {
   options = cli.read<Options>("pizza-cuts") catch e { return cli.report(e) }
   order = options.first_order()
-  run(options, order) catch e {
+  {
+    if options.pack is some(size) { run_pack(options, order, size) } else { run(options, order) }
+  } catch e {
     return match e {
       NoPuzzle(reason) => io.report(1, "pizza-cuts: {reason.message(order)}")
-      OneDestination(_) =>
-        io.report(2, "pizza-cuts: --key is where the mat goes, so only the mat was written")
+      TooFewMats(reason) => io.report(1, "pizza-cuts: {reason.message()}")
+      OneDestination(reason) => io.report(2, "pizza-cuts: {reason.message}")
       io.Error(reason) => io.report(3, "pizza-cuts: {reason}")
     }
   }

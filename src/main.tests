@@ -1,8 +1,9 @@
 // These tests run the real main on a simulated machine.
-import server/scenarios { CommandResult, read_file, run_command }
+import server/scenarios { CommandResult, read_file, run_command, write_file }
 import ./diner { read_mat, whole_numbers }
 import ./paper { Element, read_sheet }
 import ./printed_key { expect_key }
+import ./printed_pack { pages_in, without_label }
 
 fn with_tool(scene: fn()) { scenarios.run(main, autostart: false, scene) }
 
@@ -68,6 +69,8 @@ test "an order that's out of range is refused" with scenarios {
     "--marks 5",
     "--marks 25",
     "--seed=-1",
+    "--pack 0",
+    "--pack 101",
     "anchovy",
     "olive olive olive olive olive olive",
   )
@@ -216,5 +219,96 @@ test "nothing is saved when the only puzzle found is a giveaway" with scenarios 
     }
 
     expect read_file("mat.svg") is none and read_file("key.svg") is none
+  })
+}
+
+fn saved(path: Str) -> Text { read_file(path) else panic("the file was saved") }
+
+// Makes a pack, holds what's printed against NOTES.md, and returns the seeds in its footers.
+fn seeds_in_pack(size: Int, arguments: Str) -> List<Int> {
+  expect run_command("--pack {size} {arguments} -o mats.html --key keys.html") == CommandResult {}
+  (mats, keys) = (pages_in(saved("mats.html")), pages_in(saved("keys.html")))
+  expect mats.size == size and keys.size == size
+
+  var footers = List<Text>(), answers = List<List<(Int, Int)>>()
+  for index, page in mats {
+    sheet = read_sheet(page)
+    printed = read_mat(sheet)
+    [answer] = printed.arguable_answers()[..] else panic("the mat has one answer")
+    expect not answers.has(answer) and printed.pizza.lanes() != answer
+    expect_key(read_sheet(keys[index]), printed, answer)
+
+    footer = arguments_in_footer(sheet)
+    expect run_command("{footer} --key key.svg")
+      == CommandResult { stdout: without_label(page, index + 1) }
+    expect saved("key.svg") == without_label(keys[index], index + 1)
+    footers.push(footer)
+    answers.push(answer)
+  }
+
+  expect run_command("{footers[0]} --pack {size}") == CommandResult { stdout: saved("mats.html") }
+  footers.map(footer => whole_numbers(footer)[0])
+}
+
+test "a pack holds its seeds' single mats and keys, with labels" with scenarios {
+  set_time_limit(120s)
+  (arguments, kept) = each(
+    ("--seed 6", "6"),
+    ("--seed 6", "6 7 8"),
+    ("--seed 0 --cuts 2 --marks 8 pineapple pepper", "0 1 3 4 5 7 9 11"),
+    ("--seed 4916 --marks 10 pepper basil mushroom pepperoni", "4917 4918 4919"),
+    ("--seed 4294967294", "4294967294 4294967295 0"),
+  )
+  wanted = whole_numbers(kept)
+  with_tool(() => { expect seeds_in_pack(wanted.size, arguments) == wanted })
+}
+
+// A quarter of these seeds give a giveaway, and nearly all give one of just two answers.
+test "a crowded pack has no giveaway and no answer twice" (seed: u32) with scenarios {
+  set_time_limit(120s)
+  with_tool(() => {
+    _ = seeds_in_pack(2, "--seed {seed} --cuts 2 --marks 6 {five_toppings}")
+  })
+}
+
+test "a pack with no --seed starts from a drawn one" with scenarios {
+  with_tool(() => {
+    Random.below.answer_next(999_999)
+    expect seeds_in_pack(2, "") == [999_999, 1_000_000]
+  })
+}
+
+test "a pack that gives up writes and replaces nothing" with scenarios {
+  set_time_limit(120s)
+  (arguments, message) = each(
+    (
+      "--pack 14 --seed 0 --cuts 2 --marks 6 pineapple pepper",
+      "found only 13 of 14 mats; try --seed 0 --pack 13",
+    ),
+    (
+      "--pack 20 --seed 76 --cuts 2 --marks 6 -o old {five_toppings}",
+      "found only 3 of 20 mats; try --seed 81 --pack 3",
+    ),
+    (
+      "--pack 2 --seed 0 --cuts 2 --marks 24 -o old olive",
+      "every layout tried had a second answer; try fewer marks or more toppings",
+    ),
+  )
+  with_tool(() => {
+    write_file("old", "last week's mats")
+    expect run_command("{arguments} --key keys.html")
+      == CommandResult { exit_code: 1, stderr: "pizza-cuts: {message}\n" }
+    expect saved("old") == "last week's mats" and read_file("keys.html") is none
+  })
+}
+
+test "a pack's keys never replace its mats" with scenarios {
+  with_tool(() => {
+    expect run_command("--pack 2 --seed 6 -o mats.html --key ./mats.html") == CommandResult {
+      exit_code: 2,
+      stderr: "pizza-cuts: --key is where the mats go, so only the mats were written\n",
+    }
+
+    expect saved("mats.html") == run_command("--pack 2 --seed 6").stdout
   })
 }

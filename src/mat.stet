@@ -4,8 +4,8 @@ import ./maker { Order }
 import ./pizza { Pizza }
 import ./sheet
 
-pub fn svg(order: Order, pizza: Pizza) -> Text {
-  sheet.svg(order, """
+pub fn svg(order: Order, pizza: Pizza, mat_number: Int? = none) -> Text {
+  sheet.svg(order, mat_number, """
     <g font-size="58">
     <text x="220" y="670" font-style="italic">Grab a pencil and a menu!</text>
     <text x="220" y="830">Rule {order.cuts} straight cuts, each from</text>

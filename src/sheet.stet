@@ -10,7 +10,8 @@ import ./pizza { Kind, Share }
 const page_setup: Html = "<style>@page \{ size: A4 landscape; margin: 0 }</style>"
 
 // Returns a whole SVG file. The text in `content` belongs on the left, from x = 220 to 1080.
-pub fn svg(order: Order, content: Html) -> Text {
+// Only a sheet in a pack has a `mat_number`.
+pub fn svg(order: Order, mat_number: Int?, content: Html) -> Text {
   count = count_word(order.cuts)
   toppings = order.share.map(kind => kind.name).join(" ")
   page: Html = """
@@ -25,7 +26,7 @@ pub fn svg(order: Order, content: Html) -> Text {
     <text x="220" y="370" font-size="124">{count} Straight</text>
     <text x="220" y="540" font-size="172">Pizza Cuts</text>
     </g>
-    {content}
+    {content}{label(mat_number)}
     <g font-size="34" fill="#85756a">
     <text x="220" y="2290">Seed {order.seed}, {order.cuts} cuts, {order.marks} marks</text>
     <text x="220" y="2336">{toppings}</text>
@@ -34,6 +35,33 @@ pub fn svg(order: Order, content: Html) -> Text {
 
     """
   page.xml()
+}
+
+// The label has the top right corner to itself.
+fn label(mat_number: Int?) -> Html {
+  number = mat_number else return ""
+  """
+
+    <text x="3400" y="236" font-size="108" font-weight="bold" font-family="Helvetica, Arial, sans-serif" text-anchor="end">Mat {number}</text>
+    """
+}
+
+// Returns an HTML file that prints each of these SVG files on a page of its own.
+pub fn html(sheets: [Text]) -> Text {
+  """
+    <!doctype html>
+    <html lang="en">
+    <head>
+    <meta charset="utf-8">
+    <title>Pizza Cuts</title>
+    {page_setup.text()}
+    <style>body \{ margin: 0 } svg \{ display: block } svg + svg \{ break-before: page }</style>
+    </head>
+    <body>
+    {sheets.join("")}</body>
+    </html>
+
+    """
 }
 
 table count_word(cuts: CutCount) -> Str {
