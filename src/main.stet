@@ -1,5 +1,6 @@
 import cli
 import io
+import ./answers
 import ./geometry { CutCount, MarkCount }
 import ./key
 import ./lanes { has_wrong_lane, is_giveaway }
@@ -22,7 +23,10 @@ data Options {
   pack: PackSize?,        // make this many mats with different answers, as one HTML file
   out: cli.File?,         // save the mat here, and don't print it
   key: cli.File?,         // save the answer key here
-} where toppings.size <= max_share, "a piece can have at most 5 toppings"
+  answers: cli.File?,     // save a pack's answers here, on one page
+}
+  where toppings.size <= max_share, "a piece can have at most 5 toppings",
+    answers is none or pack is not none, "--answers needs --pack"
 
 Options is cli.Cli { toppings as "TOPPING", out as "-o --out" }
 
@@ -30,6 +34,7 @@ Options is cli.Cli { toppings as "TOPPING", out as "-o --out" }
 table OneDestination | message: LogLine {
   key                | "--key is where the mat goes, so only the mat was written"
   keys               | "--key is where the mats go, so only the mats were written"
+  answers            | "--answers is where the mats or the keys go, so the answers weren't written"
 }
 
 // The mat shows a checked puzzle, and its instructions, legend and footer are that puzzle's.
@@ -101,11 +106,18 @@ fn run_pack(options: Options, first: Order, size: PackSize) {
 
   // As in `run`, names are compared both before and after the saves that could change them.
   had_one_destination = options.has_one_destination()
+  had_answers_clash = options.has_answers_clash()
   io.save_or_print(options.out?.path(), add => add(chosen.mats_html()))
   if had_one_destination or options.has_one_destination() { fail OneDestination.keys }
 
   if options.key?.path() is some(key_path) {
     io.save_or_print(key_path, add => add(chosen.keys_html()))
+  }
+
+  if had_answers_clash or options.has_answers_clash() { fail OneDestination.answers }
+
+  if options.answers?.path() is some(answers_path) {
+    io.save_or_print(answers_path, add => add(answers.svg(chosen)))
   }
 }
 
@@ -113,6 +125,14 @@ fn run_pack(options: Options, first: Order, size: PackSize) {
 fn Options.has_one_destination(self) -> Bool {
   key_path = @key?.path() else return false
   io.is_same_file(@out?.path() else "/dev/stdout", key_path)
+}
+
+// Whether the answers are sent to a file or stream that exists now, and that the mats or the keys
+// are sent to as well.
+fn Options.has_answers_clash(self) -> Bool {
+  answers_path = @answers?.path() else return false
+  io.is_same_file(@out?.path() else "/dev/stdout", answers_path)
+    or (@key?.path() is some(key_path) and io.is_same_file(key_path, answers_path))
 }
 
 fn main() -> u8 {

@@ -1,6 +1,6 @@
 // These tests run the real main on a simulated machine.
 import server/scenarios { CommandResult, read_file, run_command, write_file }
-import ./diner { read_mat, whole_numbers }
+import ./diner { lines_after, read_mat, whole_numbers }
 import ./paper { Element, read_sheet }
 import ./printed_key { expect_key }
 import ./printed_pack { pages_in, without_label }
@@ -226,31 +226,41 @@ fn saved(path: Str) -> Text { read_file(path) else panic("the file was saved") }
 
 // Makes a pack, holds what's printed against NOTES.md, and returns the seeds in its footers.
 fn seeds_in_pack(size: Int, arguments: Str) -> List<Int> {
-  expect run_command("--pack {size} {arguments} -o mats.html --key keys.html") == CommandResult {}
+  expect run_command("--pack {size} {arguments} -o mats.html --key keys.html --answers answers.svg")
+    == CommandResult {}
   (mats, keys) = (pages_in(saved("mats.html")), pages_in(saved("keys.html")))
-  expect mats.size == size and keys.size == size
+  answer_sheet = read_sheet(saved("answers.svg"))
+  lines = lines_after(answer_sheet, "Mat ")
+  expect mats.size == size and keys.size == size and lines.size == size
 
-  var footers = List<Text>(), answers = List<List<(Int, Int)>>()
+  var footers = List<Text>(), taken = List<List<(Int, Int)>>()
   for index, page in mats {
     sheet = read_sheet(page)
     printed = read_mat(sheet)
     [answer] = printed.arguable_answers()[..] else panic("the mat has one answer")
-    expect not answers.has(answer) and printed.pizza.lanes() != answer
+    expect not taken.has(answer) and printed.pizza.lanes() != answer
     expect_key(read_sheet(keys[index]), printed, answer)
 
     footer = arguments_in_footer(sheet)
     expect run_command("{footer} --key key.svg")
       == CommandResult { stdout: without_label(page, index + 1) }
     expect saved("key.svg") == without_label(keys[index], index + 1)
+
+    [seed, cuts, marks] = whole_numbers(footer)[..] else panic("the footer has three numbers")
+    toppings = footer.words().list()[6..].join(" ")
+    pairs = answer.map(cut => "{cut.0}-{cut.1}").join(", ")
+    expect lines[index] == "{index + 1}, seed {seed}: {pairs}"
+    expect lines_after(answer_sheet, "{cuts} cuts, {marks} marks: ") == [toppings]
     footers.push(footer)
-    answers.push(answer)
+    taken.push(answer)
   }
 
   expect run_command("{footers[0]} --pack {size}") == CommandResult { stdout: saved("mats.html") }
   footers.map(footer => whole_numbers(footer)[0])
 }
 
-test "a pack holds its seeds' single mats and keys, with labels" with scenarios {
+test "a pack holds its seeds' single mats and keys, with labels, and lists their answers"
+    with scenarios {
   set_time_limit(120s)
   (arguments, kept) = each(
     ("--seed 6", "6"),
@@ -296,19 +306,58 @@ test "a pack that gives up writes and replaces nothing" with scenarios {
   )
   with_tool(() => {
     write_file("old", "last week's mats")
-    expect run_command("{arguments} --key keys.html")
+    expect run_command("{arguments} --key keys.html --answers answers.svg")
       == CommandResult { exit_code: 1, stderr: "pizza-cuts: {message}\n" }
     expect saved("old") == "last week's mats" and read_file("keys.html") is none
+    expect read_file("answers.svg") is none
   })
 }
 
 test "a pack's keys never replace its mats" with scenarios {
   with_tool(() => {
-    expect run_command("--pack 2 --seed 6 -o mats.html --key ./mats.html") == CommandResult {
-      exit_code: 2,
-      stderr: "pizza-cuts: --key is where the mats go, so only the mats were written\n",
-    }
+    expect run_command("--pack 2 --seed 6 -o mats.html --key ./mats.html --answers answers.svg")
+      == CommandResult {
+        exit_code: 2,
+        stderr: "pizza-cuts: --key is where the mats go, so only the mats were written\n",
+      }
 
     expect saved("mats.html") == run_command("--pack 2 --seed 6").stdout
+    expect read_file("answers.svg") is none
+  })
+}
+
+test "a pack's answers never replace its mats or its keys" with scenarios {
+  path = each("./mats.html", "./keys.html")
+  with_tool(() => {
+    expect run_command("--pack 2 --seed 6 -o mats.html --key keys.html --answers {path}")
+      == CommandResult {
+        exit_code: 2,
+        stderr: "pizza-cuts: --answers is where the mats or the keys go, so the answers weren't written\n",
+      }
+
+    expect saved("mats.html") == run_command("--pack 2 --seed 6 --key later.html").stdout
+    expect saved("keys.html") == saved("later.html")
+  })
+}
+
+test "--answers without --pack is refused" with scenarios {
+  with_tool(() => {
+    refused = run_command("--seed 6 --answers answers.svg")
+    expect refused.exit_code == 2 and refused.stdout == "" and read_file("answers.svg") is none
+    expect refused.stderr.contains("--answers needs --pack")
+  })
+}
+
+test "a pack stops at the first file that can't be saved, and keeps those before it"
+    with scenarios {
+  blocked = each(0..3)
+  with_tool(() => {
+    write_file("file", "")
+    var paths: List<Text> = ["mats.html", "keys.html", "answers.svg"]
+    paths[blocked] = "file/inside"
+    expect run_command(
+      "--pack 2 --seed 6 -o {paths[0]} --key {paths[1]} --answers {paths[2]}"
+    ).exit_code == 3
+    for index, path in paths { expect (read_file(path) is not none) == (index < blocked) }
   })
 }

@@ -1,4 +1,4 @@
-// What the mat and the key have in common: an A4 sheet on its side, with a title and a footer.
+// What the sheets have in common: A4 on its side, with a title and a footer for a mat or a key.
 import markup
 import ./art
 import ./geometry { CutCount }
@@ -13,7 +13,21 @@ const page_setup: Html = "<style>@page \{ size: A4 landscape; margin: 0 }</style
 // Only a sheet in a pack has a `mat_number`.
 pub fn svg(order: Order, mat_number: Int?, content: Html) -> Text {
   count = count_word(order.cuts)
-  toppings = order.share.map(kind => kind.name).join(" ")
+  bordered("""
+    <g font-weight="bold" fill="#c9372c">
+    <text x="220" y="370" font-size="124">{count} Straight</text>
+    <text x="220" y="540" font-size="172">Pizza Cuts</text>
+    </g>
+    {content}{label(mat_number)}
+    <g font-size="34" fill="#85756a">
+    <text x="220" y="2290">Seed {order.seed}, {order.cuts} cuts, {order.marks} marks</text>
+    <text x="220" y="2336">{topping_names(order.share)}</text>
+    </g>
+    """)
+}
+
+// Returns a whole SVG file, with only a border around `content`.
+pub fn bordered(content: Html) -> Text {
   page: Html = """
     <svg xmlns="http://www.w3.org/2000/svg" width="297mm" height="210mm" viewBox="0 0 3564 2520" font-family="Georgia, 'Times New Roman', serif" fill="#3b2a20" stroke-linecap="round" stroke-linejoin="round">
     {page_setup}
@@ -22,15 +36,7 @@ pub fn svg(order: Order, mat_number: Int?, content: Html) -> Text {
     <rect x="78" y="72" width="3408" height="2376" stroke="#f6d3cc"/>
     <rect x="78" y="72" width="3408" height="2376" stroke="#c9372c" stroke-dasharray="24" stroke-dashoffset="12"/>
     </g>
-    <g font-weight="bold" fill="#c9372c">
-    <text x="220" y="370" font-size="124">{count} Straight</text>
-    <text x="220" y="540" font-size="172">Pizza Cuts</text>
-    </g>
-    {content}{label(mat_number)}
-    <g font-size="34" fill="#85756a">
-    <text x="220" y="2290">Seed {order.seed}, {order.cuts} cuts, {order.marks} marks</text>
-    <text x="220" y="2336">{toppings}</text>
-    </g>
+    {content}
     </svg>
 
     """
@@ -63,6 +69,8 @@ pub fn html(sheets: [Text]) -> Text {
 
     """
 }
+
+pub fn topping_names(share: Share) -> Text { share.map(kind => kind.name).join(" ") }
 
 table count_word(cuts: CutCount) -> Str {
   2 => "Two"
