@@ -104,9 +104,13 @@ fn run_pack(options: Options, first: Order, size: PackSize) {
 
   chosen = pack.make(first, size)
 
-  // As in `run`, names are compared both before and after the saves that could change them.
-  had_one_destination = options.has_one_destination()
-  had_answers_clash = options.has_answers_clash()
+  // As in `run`, names are compared both before and after the saves that could change them. One
+  // that's out of reach is reported the second time, so that it doesn't hold up an earlier file.
+  had_one_destination = options.has_one_destination() catch io.Error { reason: :denied, .. } {
+    false
+  }
+
+  had_answers_clash = options.has_answers_clash() catch io.Error { reason: :denied, .. } { false }
   io.save_or_print(options.out?.path(), add => add(chosen.mats_html()))
   if had_one_destination or options.has_one_destination() { fail OneDestination.keys }
 

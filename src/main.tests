@@ -1,5 +1,5 @@
 // These tests run the real main on a simulated machine.
-import server/scenarios { CommandResult, read_file, run_command, write_file }
+import server/scenarios { CommandResult, main_host, read_file, run_command, write_file }
 import ./diner { lines_after, read_mat, whole_numbers }
 import ./paper { Element, read_sheet }
 import ./printed_key { expect_key }
@@ -350,11 +350,12 @@ test "--answers without --pack is refused" with scenarios {
 
 test "a pack stops at the first file that can't be saved, and keeps those before it"
     with scenarios {
-  blocked = each(0..3)
+  (blocked, bad_path) = (each(0..3), each("file/inside", "locked/inside"))
   with_tool(() => {
     write_file("file", "")
+    main_host().edit_disk(disk => { disk.denied = ["locked", "locked/inside"] })
     var paths: List<Text> = ["mats.html", "keys.html", "answers.svg"]
-    paths[blocked] = "file/inside"
+    paths[blocked] = bad_path
     expect run_command(
       "--pack 2 --seed 6 -o {paths[0]} --key {paths[1]} --answers {paths[2]}"
     ).exit_code == 3
