@@ -1,7 +1,7 @@
 // A pack of mats for one order, in which no table can copy another's answer.
 //
 // Printed packs rely on the same seeds being kept for good. A change to which seeds are passed
-// over, or to what a giveaway is, breaks that.
+// over, or to what a giveaway is, breaks that. See test/printed_packs.sh.
 import ./key
 import ./maker { Order }
 import ./mat
