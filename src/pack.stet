@@ -3,9 +3,10 @@
 // Printed packs rely on the same seeds being kept for good. A change to which seeds are passed
 // over, or to what a giveaway is, breaks that. See test/printed_packs.sh.
 import ./key
+import ./lanes { has_wrong_lane }
 import ./maker { Order }
 import ./mat
-import ./puzzle { Puzzle }
+import ./puzzle { Puzzle, same_cuts }
 import ./seeds
 import ./sheet
 
@@ -15,6 +16,14 @@ pub type PackSize = Int where 1 <= it <= 100
 pub data Mat { order: Order, puzzle: Puzzle }
 
 pub type Pack { pub readonly mats: List<Mat> }
+  // No mat is a giveaway.
+  claim every kept in @mats { has_wrong_lane(kept.puzzle) }
+  // No table can copy another's answer.
+  claim every index, kept in @mats {
+    every earlier in 0..index {
+      not same_cuts(@mats[earlier].puzzle.answer, kept.puzzle.answer)
+    }
+  }
 
 pub data TooFewMats { found: Int, wanted: PackSize, first_seed: u32 }
 
@@ -22,10 +31,25 @@ pub fn TooFewMats.message(self) -> LogLine {
   "found only {@found} of {@wanted} mats; try --seed {@first_seed} --pack {@found}"
 }
 
+// The mat's puzzle is what its order gave, and that order differs from `start` only in its seed.
+spec fn was_made_for(start: Order, kept: Mat) -> Bool {
+  puzzle = kept.puzzle
+  maker.make(kept.order) returned puzzle
+    and kept.order.is_met_by(kept.puzzle.pizza, kept.puzzle.answer)
+    and kept.order == Order { ..start, seed: kept.order.seed }
+}
+
 pub fn make(start: Order, size: PackSize) -> Pack {
+  claim if succeeds { result.mats.size == size }
+  claim if succeeds {
+    every kept in result.mats { was_made_for(start, kept) }
+  }
+
   (first, first_puzzle) = seeds.choose(start, :full, tried => maker.make(tried))
   var mats: List<Mat> = [Mat { order: first, puzzle: first_puzzle }]
   while mats.size < size {
+    invariant every kept in mats { was_made_for(start, kept) }
+
     previous = mats[mats.size - 1].order
     taken = mats.map(kept => kept.puzzle.answer)
     (order, puzzle) = seeds.choose_next(previous, taken, tried => maker.make(tried))
@@ -39,6 +63,10 @@ pub fn make(start: Order, size: PackSize) -> Pack {
 pub fn Pack.mats_html(self) -> Text {
   var sheets = List<Text>()
   for index, kept in @mats {
+    invariant every earlier in 0..index {
+      mat.svg(@mats[earlier].order, @mats[earlier].puzzle.pizza, earlier + 1) returned _
+    }
+
     sheets.push(mat.svg(kept.order, kept.puzzle.pizza, index + 1))
   }
 
