@@ -48,6 +48,7 @@ pub fn make(start: Order, size: PackSize) -> Pack {
   (first, first_puzzle) = seeds.choose(start, :full, tried => maker.make(tried))
   var mats: List<Mat> = [Mat { order: first, puzzle: first_puzzle }]
   while mats.size < size {
+    // Each order is the previous one with another seed, so none drifts from `start`.
     invariant every kept in mats { was_made_for(start, kept) }
 
     previous = mats[mats.size - 1].order
