@@ -1,5 +1,10 @@
 # Notes
 
+## Open questions
+- Should a single mat be written when `--key` is in a folder that I'm not allowed to look in? Today
+  the command exits with 3 before it writes the mat, against the last rule below. It's left so, since
+  runs without `--pack` were to stay as they are. A pack does write its mats first.
+
 ## Rules that must always hold
 1. When I make the answer's cuts, every piece has exactly the toppings that the mat asks for. No
    piece is bare.
@@ -20,7 +25,7 @@
 - A set with more cuts than the mat asks for isn't a second answer. A set with fewer is.
 - A *lane* is a cut between two marks that has toppings on both sides, and stays more than 5.5 mm
   from every topping's center. A *giveaway* is a puzzle with no lane besides the answer's cuts.
-- With no `--seed`, the command silently passes over a seed that gives a giveaway or no puzzle. It
+- With no `--seed`, a single mat silently passes over a seed that gives a giveaway or no puzzle. It
   gives up after 20 different seeds, or as soon as five in all have given no puzzle. It then writes
   nothing and exits with 1. If it met a giveaway it says so, and otherwise gives the last seed's
   message.

@@ -11,6 +11,7 @@ Build it with `stet build`, and then:
     tmp/main --seed 6 --out mat.svg --key key.svg      # a puzzle and its key
     tmp/main --cuts 2 --marks 8 -o kids.svg pineapple pepper
     tmp/main --cuts 4 --marks 20 -o hard.svg olive olive basil
+    tmp/main --pack 40 -o mats.html --key keys.html --answers answers.svg
 
 | Argument | What it sets | Default |
 |-|-|-|
@@ -18,23 +19,38 @@ Build it with `stet build`, and then:
 | `--cuts N` | 2 to 4 cuts | 3 |
 | `--marks N` | 6 to 24 marks | 18 |
 | `--seed N` | Which puzzle. A mat's footer has all that's needed to make it again, or to make its key later | random, and never a giveaway |
-| `-o`, `--out FILE` | Where the mat goes | standard output |
-| `--key FILE` | Where the key goes | no key |
+| `--pack N` | 1 to 100 mats, each with a different answer | a single mat |
+| `-o`, `--out FILE` | Where the mat goes, or a pack's mats | standard output |
+| `--key FILE` | Where the key goes, or a pack's keys | no key |
+| `--answers FILE` | Where a pack's page of answers goes | no such page |
 
 A *giveaway* is a puzzle whose only clear lanes between the toppings are the answer's cuts. With no
 `--seed`, the command passes over those, and over seeds that give no puzzle. It gives up after 20
-seeds, or five with no puzzle. With `--seed`, it writes a giveaway all the same, and warns you.
+seeds, or five with no puzzle. With `--seed`, it writes a single giveaway all the same, and warns you.
+
+A *pack* lays a whole dining room from one print job. Its mats are one HTML file, with pages labeled
+"Mat 1", "Mat 2" and so on, and so are its keys. Its answers are one SVG page for the till, with
+lines such as `Mat 1, seed 6: 2-11, 4-15, 9-17`. Seeds are tried in rising order, and even the one
+given is passed over if it gives no puzzle, a giveaway or an earlier mat's answer. Until it has a
+first mat, the command gives up as above. After that, it gives up when 100 seeds in a row are passed
+over, or 20 of them give no puzzle, and says how to make the mats that it found. A small order has
+few answers: two cuts on six marks give no pack of 40. Any mat's footer makes that pizza again, and
+the first mat's footer with `--pack N` makes the whole pack again.
 
 In Chromium, or another browser that lets a file choose its page, each sheet prints as one A4
 landscape page at full size, with no setting changed. Elsewhere, set A4 paper, landscape, no margins,
 no headers or footers, and a scale of 100% ("actual size", not "fit to page"). The checkered border
 should be 286 mm wide. If it's less, the millimeters below have shrunk with it.
 
-It exits with 1 if it finds no puzzle, with 2 for a wrong argument, and with 3 if it can't save.
+It exits with 1 if it finds no puzzle or too few, and then writes nothing. It exits with 2 for a wrong
+argument, such as two outputs sent to one file, and with 3 if it can't save. The mats are written
+first, then the keys, then the answers, and what's already written stays.
+
 Few seeds find room for five toppings with four cuts, or with three cuts on 8 or 9 marks. Four
 toppings with four cuts can fail too. Few rule out a second answer for one topping with two cuts and
 19 marks or more. The usual puzzle takes about 30 ms, and four cuts with 24 marks can take half a
-minute or more for each seed that's tried.
+minute or more for each seed that's tried. A pack of 100 usual mats takes about 3 s, and one with four
+cuts on 24 marks takes minutes, with nothing printed meanwhile.
 
 ## What's checked, proved and tested
 The search that proposes a puzzle isn't trusted. Its puzzle is **checked on every run,** before
@@ -54,6 +70,10 @@ same pizza.
 
 With no `--seed`, each puzzle is also **checked** for a lane besides the answer's cuts. It's **proved**
 that this check finds one just when there is one, and that the mat is only drawn if it does.
+
+All of that holds for each mat and key of a pack, with or without `--seed`. It's also **proved** that
+just as many puzzles are chosen as were asked for, with the same cut count, marks and toppings, that
+no two have the same answer, and that a key is drawn from the pizza of the mat with its number.
 
 **Where the proofs stop:**
 - They say nothing of whether a puzzle is found, or which one.
@@ -76,10 +96,16 @@ that this check finds one just when there is one, and that the mat is only drawn
   wherever on its dots a cut is ruled from, the answer's cuts miss every picture, and a cut that the
   check puts within 3 mm of a topping's center crosses its picture (src/art.tests).
 - That the mat and the key each arrive whole, and neither replaces the other (test/destinations.sh).
-- That Chromium prints each sheet to PDF as one A4 landscape page at full size (test/printing.py,
-  which is skipped without Chromium). No other browser is tried.
+  The same for a pack's three files (test/pack_destinations.sh).
+- That a pack's files have one page for each puzzle chosen, which is that seed's single sheet with its
+  label, and that each answer line is its mat's (src/main.tests).
+- That Chromium prints each sheet to PDF as one A4 landscape page at full size, alone and in packs of
+  1 and 100. Also that those packs' labels and answer lines are large enough, and clear of everything
+  else (test/printing.py, which is skipped without Chromium). No other browser is tried.
 - That a mat is what the arguments asked for, and that its footer alone gives it and its key again,
   also after other seeds were passed over.
+- Which seeds a pack keeps, and that its first footer gives it again. test/printed_packs.sh pins the
+  seeds of ten packs.
 - When the command gives up on seeds, and with which message (src/seeds.tests). That just the
   giveaways get the warning, and that no advice goes past the limits (src/no_puzzle.tests).
 - That a footer goes on giving the same puzzle. test/printed_mats.sh pins 65 orders. They're a
