@@ -1,9 +1,9 @@
 # Notes
 
 ## Open questions
-- Should a single mat be written when `--key` is in a folder that I'm not allowed to look in? Today
-  the command exits with 3 before it writes the mat, against the last rule below. It's left so, since
-  runs without `--pack` were to stay as they are. A pack does write its mats first.
+- Is it right to refuse `--cuts 2 --hints 2`? Hints were asked for as 1 or 2 cuts, with no exception,
+  but that hint would be the whole answer, against rule 5. So today the command exits with 2, names
+  `--hints` and writes nothing. A mat with two cuts can have `--hints 1`.
 
 ## Rules that must always hold
 1. When I make the answer's cuts, every piece has exactly the toppings that the mat asks for. No
@@ -19,6 +19,8 @@
    and each keeps the rules above.
 9. The key and the answer line with my mat's number are my mat's.
 10. The first mat's footer with `--pack N` gives me the whole pack again, in every later version.
+11. Every cut in a hint is a cut of that mat's own answer.
+12. Asking for hints never changes which pizza or pack a seed gives.
 
 ## Other rules that a user would notice
 - A mat has 2 to 4 cuts and 6 to 24 marks. Every piece gets the same share, of at most five toppings.
@@ -46,8 +48,11 @@
 - `--answers` needs `--pack`. Its one SVG page names the cut count, marks and toppings, and has a line
   for each mat in order, with the cuts in the key's order. The lines run down up to three columns, in
   type of at least 3 mm. Nothing overlaps or is cut off.
+- `--hints` is 1 or 2, and less than `--cuts`. Each mat, alone or in a pack, then gets one line with
+  that many of its cuts, the first in the key's order. It's between the legend and the footer, in type
+  of at least 4 mm and clear of everything else. No footer, key or page of answers mentions hints.
 - No message suggests a change that the limits forbid. So with one topping, even the message about
-  giveaways leaves out "try fewer toppings".
+  giveaways leaves out "try fewer toppings", and with three cuts and two hints, none says "fewer cuts".
 - Each mat, each key and the answers print as one A4 landscape page at full size, with no setting
   changed, in a browser that lets a file choose its page. A pack has no other pages.
 - On A4, the answer's cuts miss every topping by at least 1.5 mm.
@@ -62,5 +67,5 @@
   number of tries, so a crowded order can fail with one seed and work with another.
 - Files are replaced without asking. The mats are written first, then the keys, then the answers. If
   one would go to the same file or stream as an earlier one, by any name or by a shell's `>`, the
-  command stops there, names that option and exits with 2. If one can't be saved, it stops and exits
-  with 3. What's already written stays.
+  command stops there, names that option and exits with 2. If one can't be saved, as in a folder
+  that I may not look in, it stops there and exits with 3. What's already written stays.
