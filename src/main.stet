@@ -80,8 +80,12 @@ fn run(options: Options, first: Order) {
   }
 
   // Saving the mat makes a new file. So it can join two names that led nowhere, or part its own
-  // name from a standard output that's still on the old file.
-  had_one_destination = options.has_one_destination()
+  // name from a standard output that's still on the old file. A name that's out of reach is
+  // reported the second time, so that it doesn't hold up the mat.
+  had_one_destination = options.has_one_destination() catch io.Error { reason: :denied, .. } {
+    false
+  }
+
   io.save_or_print(options.out?.path(), add => add(mat.svg(order, puzzle.pizza)))
   if had_one_destination or options.has_one_destination() { fail OneDestination.key }
 
@@ -104,8 +108,7 @@ fn run_pack(options: Options, first: Order, size: PackSize) {
 
   chosen = pack.make(first, size)
 
-  // As in `run`, names are compared both before and after the saves that could change them. One
-  // that's out of reach is reported the second time, so that it doesn't hold up an earlier file.
+  // As in `run`, names are compared both before and after the saves that could change them.
   had_one_destination = options.has_one_destination() catch io.Error { reason: :denied, .. } {
     false
   }

@@ -108,6 +108,20 @@ test "the key never replaces the mat" with scenarios {
   })
 }
 
+test "the mat is written first when its key's folder is locked" with scenarios {
+  has_old_mat = each(false, true)
+  with_tool(() => {
+    if has_old_mat { write_file("mat.svg", "last week's mat") }
+    main_host().edit_disk(disk => { disk.denied = ["locked", "locked/key.svg"] })
+    mat_file = run_command("--seed 7").stdout
+    refused = run_command("--seed 7 -o mat.svg --key locked/key.svg")
+    expect refused.exit_code == 3 and refused.stderr.contains("locked/key.svg")
+    expect read_file("mat.svg") == mat_file and read_file("locked/key.svg") is none
+    expect run_command("--seed 7 --key locked/key.svg")
+      == CommandResult { ..refused, stdout: mat_file }
+  })
+}
+
 // Runs the command with no --seed, and has it draw `seed` as the first to try.
 fn run_drawing(seed: Int, arguments: Str) -> CommandResult {
   Random.below.answer_next(seed)
