@@ -13,6 +13,8 @@ import ./seeds
 
 const usual_share: Share = [:pepperoni, :mushroom, :olive]
 
+type HintCount = Int where 1 <= it <= 2
+
 // Makes a place mat puzzle, as SVG: a few straight cuts must leave the same toppings on every piece
 // of a pizza.
 data Options {
@@ -21,12 +23,15 @@ data Options {
   marks: MarkCount = 18,  // how many marks on the crust
   seed: u32?,             // the number on a mat, to make it again (default: a new puzzle)
   pack: PackSize?,        // make this many mats with different answers, as one HTML file
+  hints: HintCount?,      // give this many of the cuts on each mat, but never all of them
   out: cli.File?,         // save the mat here, and don't print it
   key: cli.File?,         // save the answer key here
   answers: cli.File?,     // save a pack's answers here, on one page
 }
   where toppings.size <= max_share, "a piece can have at most 5 toppings",
-    answers is none or pack is not none, "--answers needs --pack"
+    answers is none or pack is not none, "--answers needs --pack",
+    (hints else 0) < cuts,
+    "--hints must be less than --cuts, or the mat would show the whole answer"
 
 Options is cli.Cli { toppings as "TOPPING", out as "-o --out" }
 
@@ -79,6 +84,8 @@ fn run(options: Options, first: Order) {
     (copy first, maker.make(first))
   }
 
+  hint = puzzle.hint(options.hints else 0)
+
   // Saving the mat makes a new file. So it can join two names that led nowhere, or part its own
   // name from a standard output that's still on the old file. A name that's out of reach is
   // reported the second time, so that it doesn't hold up the mat.
@@ -86,7 +93,7 @@ fn run(options: Options, first: Order) {
     false
   }
 
-  io.save_or_print(options.out?.path(), add => add(mat.svg(order, puzzle.pizza)))
+  io.save_or_print(options.out?.path(), add => add(mat.svg(order, puzzle.pizza, hint: hint)))
   if had_one_destination or options.has_one_destination() { fail OneDestination.key }
 
   if options.key?.path() is some(key_path) {
@@ -114,7 +121,7 @@ fn run_pack(options: Options, first: Order, size: PackSize) {
   }
 
   had_answers_clash = options.has_answers_clash() catch io.Error { reason: :denied, .. } { false }
-  io.save_or_print(options.out?.path(), add => add(chosen.mats_html()))
+  io.save_or_print(options.out?.path(), add => add(chosen.mats_html(options.hints else 0)))
   if had_one_destination or options.has_one_destination() { fail OneDestination.keys }
 
   if options.key?.path() is some(key_path) {

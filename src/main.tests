@@ -376,3 +376,42 @@ test "a pack stops at the first file that can't be saved, and keeps those before
     for index, path in paths { expect (read_file(path) is not none) == (index < blocked) }
   })
 }
+
+// Returns the lines of a mat, or of a pack's mats, that mention a hint.
+fn hints_in(file: Str) -> List<Text> {
+  pages: List<Text> = if file.starts_with("<svg ") { [file] } else { pages_in(file) }
+  lines = pages.flat_map(page => lines_after(read_sheet(page), ""))
+  lines.filter(line => line.lower_ascii().contains("hint"))
+}
+
+test "a hint gives its mat's first cuts" with scenarios {
+  set_time_limit(120s)
+  (arguments, hints) = each(
+    ("--seed 6", ""),
+    ("--seed 6 --hints 1", "Hint: cut from 2 to 11."),
+    ("--seed 6 --hints 2 --key key.svg", "Hint: cut from 2 to 11, and from 4 to 15."),
+    (
+      "--pack 3 --seed 6 --hints 1 --key keys.html --answers answers.svg",
+      "Hint: cut from 2 to 11. | Hint: cut from 5 to 16. | Hint: cut from 3 to 10.",
+    ),
+    ("--seed 6 --marks 24 --hints 2 {five_toppings}", "Hint: cut from 2 to 17, and from 3 to 14."),
+    (
+      "--seed 4294967009 --cuts 4 --marks 16 --hints 2 pepperoni pineapple",
+      "Hint: cut from 4 to 12, and from 6 to 16.",
+    ),
+  )
+  with_tool(() => {
+    expect run_command("{arguments} -o mats") == CommandResult {}
+    expect hints_in(saved("mats")).join(" | ") == hints
+  })
+}
+
+test "a hint that's out of range, or is the whole answer, is refused" with scenarios {
+  arguments = each("--hints 0", "--hints=-1", "--cuts 4 --hints 3", "--cuts 2 --hints 2")
+  pack_options = each("", "--pack 2 --answers answers")
+  with_tool(() => {
+    refused = run_command("--seed 6 {arguments} -o mats --key keys {pack_options}")
+    expect refused.exit_code == 2 and refused.stdout == "" and refused.stderr.contains("--hints")
+    for path in ["mats", "keys", "answers"] { expect read_file(path) is none }
+  })
+}

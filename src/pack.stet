@@ -61,14 +61,14 @@ pub fn make(start: Order, size: PackSize) -> Pack {
   Pack { mats }
 }
 
-pub fn Pack.mats_html(self) -> Text {
+pub fn Pack.mats_html(self, hints: Size) -> Text {
   var sheets = List<Text>()
   for index, kept in @mats {
     invariant every earlier in 0..index {
       mat.svg(@mats[earlier].order, @mats[earlier].puzzle.pizza, earlier + 1) returned _
     }
 
-    sheets.push(mat.svg(kept.order, kept.puzzle.pizza, index + 1))
+    sheets.push(mat.svg(kept.order, kept.puzzle.pizza, index + 1, kept.puzzle.hint(hints)))
   }
 
   sheet.html(sheets)
