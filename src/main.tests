@@ -415,3 +415,65 @@ test "a hint that's out of range, or is the whole answer, is refused" with scena
     for path in ["mats", "keys", "answers"] { expect read_file(path) is none }
   })
 }
+
+fn without_hints(file: Str) -> Text {
+  lines = file.split('\n').map(line => {
+    if line.contains(">Hint: ") and line.count("<") == 2 { "" } else { line }
+  })
+
+  lines.join("\n")
+}
+
+test "a hint starts the answer that a diner finds, and changes nothing else" (drawn: Drawn)
+    with scenarios {
+  set_time_limit(120s)
+  (cuts, hints) = each((2, 1), (3, 1), (3, 2), (4, 1), (4, 2))
+  with_tool(() => {
+    order = "--cuts {cuts} --marks 10 olive basil"
+    plain = run_drawing(drawn, "{order} --key plain.svg")
+    hinted = run_drawing(drawn, "{order} --key hinted.svg --hints {hints}")
+    expect CommandResult { ..hinted, stdout: without_hints(hinted.stdout) } == plain
+    expect saved("hinted.svg") == saved("plain.svg")
+
+    [answer] = read_mat(read_sheet(hinted.stdout)).arguable_answers()[..]
+      else panic("the mat has one answer")
+    expect hints_in(hinted.stdout).map(line => whole_numbers(line.trim_suffix(".")))
+      == [answer[..hints].flat_map(cut => [cut.0, cut.1])]
+  })
+}
+
+test "hints don't change which seed is kept, or the warning about a giveaway" with scenarios {
+  set_time_limit(120s)
+  (drawn, arguments) = each(
+    (76, "--cuts 2 --marks 6 {five_toppings}"),  // five giveaways first
+    (3, "--cuts 2 --marks 17 olive"),            // a seed with no puzzle first
+    (0, "--seed 2 --cuts 2 --marks 6 {five_toppings}"),
+  )
+  with_tool(() => {
+    hinted = run_drawing(drawn, "{arguments} --hints 1")
+    expect hints_in(hinted.stdout).size == 1
+    expect CommandResult { ..hinted, stdout: without_hints(hinted.stdout) }
+      == run_drawing(drawn, arguments)
+  })
+}
+
+// Both of these packs pass over seeds.
+test "each mat of a pack gets its own key's first cuts, and nothing else changes" with scenarios {
+  set_time_limit(120s)
+  (arguments, hints) = each(
+    ("--pack 8 --seed 0 --cuts 2 --marks 8 pineapple pepper", 1),
+    ("--pack 3 --seed 4916 --marks 10 pepper basil mushroom pepperoni", 2),
+  )
+  with_tool(() => {
+    plain = run_command("{arguments} --key plain.html --answers plain.svg")
+    hinted = run_command("{arguments} --key hinted.html --answers hinted.svg --hints {hints}")
+    expect CommandResult { ..hinted, stdout: without_hints(hinted.stdout) } == plain
+    expect saved("hinted.html") == saved("plain.html") and saved("hinted.svg") == saved("plain.svg")
+
+    mats = pages_in(hinted.stdout)
+    for index, key_page in pages_in(saved("hinted.html")) {
+      cuts = lines_after(read_sheet(key_page), "Cut ")
+      expect hints_in(mats[index]) == ["Hint: cut {cuts[..hints].join(", and ")}."]
+    }
+  })
+}
