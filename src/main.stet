@@ -156,7 +156,7 @@ fn main() -> u8 {
     if options.pack is some(size) { run_pack(options, order, size) } else { run(options, order) }
   } catch e {
     return match e {
-      NoPuzzle(reason) => io.report(1, "pizza-cuts: {reason.message(order)}")
+      NoPuzzle(reason) => io.report(1, "pizza-cuts: {reason.message(order, options.hints else 0)}")
       TooFewMats(reason) => io.report(1, "pizza-cuts: {reason.message()}")
       OneDestination(reason) => io.report(2, "pizza-cuts: {reason.message}")
       io.Error(reason) => io.report(3, "pizza-cuts: {reason}")

@@ -477,3 +477,13 @@ test "each mat of a pack gets its own key's first cuts, and nothing else changes
     }
   })
 }
+
+test "fewer cuts aren't suggested when the hint would be all of them" with scenarios {
+  set_time_limit(120s)
+  with_tool(() => {
+    expect run_command("--seed 46 --marks 8 --hints 2 {five_toppings}") == CommandResult {
+      exit_code: 1,
+      stderr: "pizza-cuts: every layout tried had a piece too thin for its toppings; try fewer toppings or more marks\n",
+    }
+  })
+}

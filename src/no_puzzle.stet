@@ -13,15 +13,15 @@ pub table NoPuzzle | problem: LogLine {
 type Quantity = cuts | marks | toppings
 
 // Says what went wrong, and suggests the changes that would help, if the limits allow them.
-pub fn NoPuzzle.message(self, order: Order) -> LogLine {
+pub fn NoPuzzle.message(self, order: Order, hints: Size) -> LogLine {
   (to_lower, to_raise): (List<Quantity>, List<Quantity>) = match self {
     :pieces_too_thin => ([:cuts, :toppings], [:marks])
     :too_many_answers => ([:marks], [:toppings])
     :only_giveaways => ([:toppings], [])
   }
 
-  fewer = to_lower.filter(quantity => can_change(order, quantity, -1))
-  more = to_raise.filter(quantity => can_change(order, quantity, 1))
+  fewer = to_lower.filter(quantity => can_change(order, hints, quantity, -1))
+  more = to_raise.filter(quantity => can_change(order, hints, quantity, 1))
   match (fewer.size, more.size) {
     (0, 0) => @problem
     (_, 0) => "{@problem}; try fewer {either(fewer)}"
@@ -31,9 +31,9 @@ pub fn NoPuzzle.message(self, order: Order) -> LogLine {
   }
 }
 
-fn can_change(order: Order, quantity: Quantity, step: Int) -> Bool {
+fn can_change(order: Order, hints: Size, quantity: Quantity, step: Int) -> Bool {
   match quantity {
-    :cuts => CutCount.of(order.cuts + step) is not none
+    :cuts => CutCount.of(order.cuts + step) is some(cuts) and hints < cuts
     :marks => MarkCount.of(order.marks + step) is not none
     :toppings => 1 <= order.share.size + step <= max_share
   }
