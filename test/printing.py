@@ -1,6 +1,6 @@
 #!/usr/bin/env python3
 # Prints sheets from Chromium with no setting changed, and measures the PDF. Each has to come out as
-# one A4 landscape page, at full size. A pack's labels and answers are measured in the browser too.
+# one A4 landscape page, at full size. Labels, answers and hints are measured in the browser too.
 import json
 import os
 import re
@@ -113,6 +113,7 @@ orders = [
     "--seed 6",
     "--seed 148 --cuts 4 --marks 15",
     "--seed 4294967295 --cuts 2 --marks 24 pepperoni mushroom pepper basil pineapple",
+    "--seed 6 --marks 24 --hints 2 pepperoni mushroom olive pepper basil",
 ]
 
 faults = []
@@ -139,5 +140,22 @@ for size, order in packs:
     widest = re.sub(r"\b\d+-\d+\b", "20-24", Path("answers.svg").read_text())
     Path("widest.svg").write_text(widest)
     faults += layout_faults("widest.svg", "", size + 2, least_size=3, least_room=0.5)
+
+run("--pack 3 --seed 6 --hints 2 --out mats.html")
+faults += printing_faults("mats.html", 3)
+faults += layout_faults("mats.html", "Hint: ", 3, least_size=4, least_room=2)
+
+# The widest hint, beside the numbers of every count of marks, and under each of the two pictures that
+# can end the longest legend.
+mats = []
+for marks in range(6, 25):
+    for last in ["basil", "pineapple"]:
+        toppings = f"pepperoni mushroom olive pepper {last}"
+        run(f"--seed 4294967295 --cuts 2 --marks {marks} --hints 1 --out mat.svg {toppings}")
+        mats.append(Path("mat.svg").read_text())
+
+widest = re.sub(r">Hint: [^<]*", ">Hint: cut from 20 to 24, and from 20 to 24.", "".join(mats))
+Path("widest.html").write_text(f'<meta charset="utf-8">{widest}')
+faults += layout_faults("widest.html", "Hint: ", len(mats), least_size=4, least_room=2)
 
 sys.exit("\n".join(faults) or None)
