@@ -49,6 +49,16 @@ claim before mat.svg(order, shown) {
   }
 }
 
+// A hint is the first cuts of its own mat's answer, and leaves at least one for the diner to find.
+claim before mat.svg(order, shown, _, hint) {
+  any maker.make(made_for) returned puzzle {
+    made_for == order
+      and shown == puzzle.pizza
+      and hint.size < puzzle.answer.size
+      and hint == puzzle.answer[..hint.size]
+  }
+}
+
 // A key is for the same order and the same pizza as the mat with its number, or as the single mat.
 claim before key.svg(order, puzzle, number) {
   maker.make(order) returned puzzle
@@ -77,6 +87,9 @@ fn run(options: Options, first: Order) {
       any maker.make(_) returned made { shown == made.pizza and has_wrong_lane(made) }
     }
   }
+
+  // A mat's hint has as many cuts as were asked for.
+  claim before mat.svg(_, _, _, given) { given.size == (options.hints else 0) }
 
   (order, puzzle) = if options.seed is none {
     seeds.choose(first, :short, tried => maker.make(tried))
@@ -112,6 +125,9 @@ fn run_pack(options: Options, first: Order, size: PackSize) {
   claim before mat.svg(_, shown) {
     any maker.make(_) returned made { shown == made.pizza and has_wrong_lane(made) }
   }
+
+  // A mat's hint has as many cuts as were asked for.
+  claim before mat.svg(_, _, _, given) { given.size == (options.hints else 0) }
 
   chosen = pack.make(first, size)
 
