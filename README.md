@@ -9,6 +9,7 @@ Build it with `stet build`, and then:
 
     tmp/main > mat.svg                                 # a new puzzle
     tmp/main --seed 6 --out mat.svg --key key.svg      # a puzzle and its key
+    tmp/main --seed 6 --hints 1 --out mat.svg          # the same puzzle, with its first cut given
     tmp/main --cuts 2 --marks 8 -o kids.svg pineapple pepper
     tmp/main --cuts 4 --marks 20 -o hard.svg olive olive basil
     tmp/main --pack 40 -o mats.html --key keys.html --answers answers.svg
@@ -20,6 +21,7 @@ Build it with `stet build`, and then:
 | `--marks N` | 6 to 24 marks | 18 |
 | `--seed N` | Which puzzle. A mat's footer has all that's needed to make it again, or to make its key later | random, and never a giveaway |
 | `--pack N` | 1 to 100 mats, each with a different answer | a single mat |
+| `--hints N` | 1 or 2 cuts to give on each mat, and fewer than `--cuts` | no hint |
 | `-o`, `--out FILE` | Where the mat goes, or a pack's mats | standard output |
 | `--key FILE` | Where the key goes, or a pack's keys | no key |
 | `--answers FILE` | Where a pack's page of answers goes | no such page |
@@ -36,6 +38,10 @@ first mat, the command gives up as above. After that, it gives up when 100 seeds
 over, or 20 of them give no puzzle, and says how to make the mats that it found. A small order has
 few answers: two cuts on six marks give no pack of 40. Any mat's footer makes that pizza again, and
 the first mat's footer with `--pack N` makes the whole pack again.
+
+A *hint* gets a table started. It's one more line on the mat, with the first cuts that its key lists,
+such as `Hint: cut from 2 to 11, and from 4 to 15.` Nothing else changes, not even the footer, so
+add `--hints` again to reprint it. `--cuts 2 --hints 2` is refused, since that's the whole answer.
 
 In Chromium, or another browser that lets a file choose its page, each sheet prints as one A4
 landscape page at full size, with no setting changed. Elsewhere, set A4 paper, landscape, no margins,
@@ -75,6 +81,9 @@ All of that holds for each mat and key of a pack, with or without `--seed`. It's
 just as many puzzles are chosen as were asked for, with the same cut count, marks and toppings, that
 no two have the same answer, and that a key is drawn from the pizza of the mat with its number.
 
+It's **proved** that a mat's hint is written from the first cuts of that mat's own answer, as many as
+were asked for, and never from all of them. That's so alone or in a pack.
+
 **Where the proofs stop:**
 - They say nothing of whether a puzzle is found, or which one.
 - They end where the drawing starts. A topping is a circle to them, and so is the cheese. A dot is a
@@ -102,6 +111,11 @@ no two have the same answer, and that a key is drawn from the pizza of the mat w
 - That Chromium prints each sheet to PDF as one A4 landscape page at full size, alone and in packs of
   1 and 100. Also that those packs' labels and answer lines are large enough, and clear of everything
   else (test/printing.py, which is skipped without Chromium). No other browser is tried.
+- That a hint's line names its cuts in the key's order, and that asking for hints changes no pizza,
+  no choice of seeds and nothing else on any sheet (src/main.tests). That the widest hint is in type of
+  at least 4 mm, and clear of everything else, with five toppings and each count of marks
+  (test/printing.py).
+- That the mats are written first when a later file's folder is locked, on a simulated disk.
 - That a mat is what the arguments asked for, and that its footer alone gives it and its key again,
   also after other seeds were passed over.
 - Which seeds a pack keeps, and that its first footer gives it again. test/printed_packs.sh pins the
