@@ -67,27 +67,26 @@ the mat and the key are only drawn from a puzzle that passed, and that it keeps 
 - The answer's cuts are all different, and stay more than 1.5 mm from the circle that holds each
   topping.
 - Those circles lie on the cheese, clear of each other.
-- No other set of as many cuts between the marks, or fewer, works, in any order. That's so even if a
-  piece may be bare, and a cut may pass anywhere more than 3 mm from a topping's center.
+- No other set of as many cuts between the marks, or fewer, works. That's so even for a diner who
+  allows a bare piece, or a cut that grazes a topping more than 3 mm from its center.
 
-It's also proved, with no check at run time, that the toppings, marks and number of cuts that the
-sheets' wording is written from are the puzzle's, and that the mat and the key are drawn from the
-same pizza.
+These are **proved** too. Like the rules above, they hold for a mat alone or in a pack:
+- A mat and its key are drawn from the same pizza. Their wording is written from that puzzle's own
+  toppings, marks and number of cuts.
+- A mat is never a giveaway, unless it's a single mat that you asked for with `--seed`. The check for
+  a giveaway misses none, and raises no false alarm.
+- A hint is written from the first cuts of its own mat's answer, as many as were asked for, and never
+  from all of them.
 
-With no `--seed`, each puzzle is also **checked** for a lane besides the answer's cuts. It's **proved**
-that this check finds one just when there is one, and that the mat is only drawn if it does.
-
-All of that holds for each mat and key of a pack, with or without `--seed`. It's also **proved** that
-just as many puzzles are chosen as were asked for, with the same cut count, marks and toppings, that
-no two have the same answer, and that a key is drawn from the pizza of the mat with its number.
-
-It's **proved** that a mat's hint is written from the first cuts of that mat's own answer, as many as
-were asked for, and never from all of them. That's so alone or in a pack.
+For a pack, it's **proved** that the puzzles chosen have the same cut count, marks and toppings, that
+no two have the same answer, and that the search either fills the pack or fails. It's only tested
+that the pack's size is the one given to `--pack`, and that each puzzle gets its own page.
 
 **Where the proofs stop:**
 - They say nothing of whether a puzzle is found, or which one.
-- They end where the drawing starts. A topping is a circle to them, and so is the cheese. A dot is a
-  point.
+- They end where the drawing starts, so they don't cover the words and pictures that are printed, or
+  how the files are saved. A topping is a circle to them, and so is the cheese. A dot is a point.
+- They say nothing of a pack's page of answers.
 - They look for a bare piece at every 1/12 mm, except in the outermost 1/12 mm of the crust.
 - They share some definitions with the check, so a slip in one would get past both: where the marks
   are, which side of a cut a spot is on, how a piece's toppings are counted, when two sets of cuts
@@ -115,7 +114,8 @@ were asked for, and never from all of them. That's so alone or in a pack.
   no choice of seeds and nothing else on any sheet (src/main.tests). That the widest hint is in type of
   at least 4 mm, and clear of everything else, with five toppings and each count of marks
   (test/printing.py).
-- That the mats are written first when a later file's folder is locked, on a simulated disk.
+- That the mats are written first when a later file's folder is locked, on a simulated disk. They may
+  not be written if that file's name is too long, or is a link to itself (see REVIEWS.md).
 - That a mat is what the arguments asked for, and that its footer alone gives it and its key again,
   also after other seeds were passed over.
 - Which seeds a pack keeps, and that its first footer gives it again. test/printed_packs.sh pins the
