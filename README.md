@@ -73,8 +73,8 @@ the mat and the key are only drawn from a puzzle that passed, and that it keeps 
 These are **proved** too. Like the rules above, they hold for a mat alone or in a pack:
 - A mat and its key are drawn from the same pizza. Their wording is written from that puzzle's own
   toppings, marks and number of cuts.
-- A mat is never a giveaway, unless it's a single mat that you asked for with `--seed`. The check for
-  a giveaway misses none, and raises no false alarm.
+- A mat is never a giveaway, unless it's a single mat that you asked for with `--seed`. Each puzzle is
+  **checked** for that, and the check misses no giveaway and raises no false alarm.
 - A hint is written from the first cuts of its own mat's answer, as many as were asked for, and never
   from all of them.
 
