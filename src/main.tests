@@ -1,5 +1,7 @@
 // These tests run the real main on a simulated machine.
-import server/scenarios { CommandResult, main_host, read_file, run_command, write_file }
+import server/scenarios {
+  CommandResult, main_host, read_file, read_file_bytes, run_command, write_file,
+}
 import ./diner { lines_after, read_mat, whole_numbers }
 import ./paper { Element, read_sheet }
 import ./printed_key { expect_key }
@@ -485,5 +487,39 @@ test "fewer cuts aren't suggested when the hint would be all of them" with scena
       exit_code: 1,
       stderr: "pizza-cuts: every layout tried had a piece too thin for its toppings; try fewer toppings or more marks\n",
     }
+  })
+}
+
+fn has_file(path: Str) -> Bool { read_file_bytes(path) is not none }
+
+test "a name with the other format's ending is refused, and nothing is written" with scenarios {
+  (arguments, problem) = each(
+    ("--pack 3 -o mats.svg", "--out is saved as HTML, so end its name in .html"),
+    ("-o mat.html", "--out is saved as SVG, so end its name in .svg"),
+    ("-o mat.svg --key key.HTML", "--key is saved as SVG, so end its name in .svg"),
+    (
+      "--pack 3 -o mats.html --key keys.html --answers answers.htm",
+      "--answers is saved as SVG, so end its name in .svg",
+    ),
+    (
+      "--pack 3 --answers answers.html --key .svg",
+      "--key is saved as HTML, so end its name in .html",
+    ),
+    // A search for this order would fail, and exit with 1.
+    ("--cuts 2 --marks 24 -o mat.htm olive", "--out is saved as SVG, so end its name in .svg"),
+  )
+  with_tool(() => {
+    expect run_command("--seed 6 {arguments}")
+      == CommandResult { exit_code: 2, stderr: "pizza-cuts: {problem} (see --help)\n" }
+    expect not arguments.words().any(word => has_file(word))
+  })
+}
+
+test "any other ending, or none, is accepted" with scenarios {
+  with_tool(() => {
+    expect run_command("--pack 3 --seed 6 -o mats.svg.html --key keys --answers answers.SVG")
+      == CommandResult {}
+    expect pages_in(saved("mats.svg.html")).size == 3 and pages_in(saved("keys")).size == 3
+    expect saved("answers.SVG").contains(">Mat 1, seed 6: 2-11, 4-15, 9-17<")
   })
 }
