@@ -21,6 +21,7 @@
 10. The first mat's footer with `--pack N` gives me the whole pack again, in every later version.
 11. Every cut in a hint is a cut of that mat's own answer.
 12. Asking for hints never changes which pizza or pack a seed gives.
+13. An option's `.svg` file never gets HTML, and its `.html` or `.htm` file never gets a bare SVG.
 
 ## Other rules that a user would notice
 - A mat has 2 to 4 cuts and 6 to 24 marks. Every piece gets the same share, of at most five toppings.
@@ -65,6 +66,9 @@
   three of them cross at one point.
 - A piece is too thin if the search can't place its share in it. The search gives up after a fixed
   number of tries, so a crowded order can fail with one seed and work with another.
+- A name that breaks rule 13, in any capitals, is refused before any search or save. The command exits
+  with 2, and names the first such option of `--out`, `--key` and `--answers`, and the ending to use.
+  Only the name as typed counts, so a link's target and standard output aren't checked.
 - Files are replaced without asking. The mats are written first, then the keys, then the answers. If
   one would go to the same file or stream as an earlier one, by any name or by a shell's `>`, the
   command stops there, names that option and exits with 2. If one can't be saved, as in a folder

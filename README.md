@@ -48,6 +48,9 @@ landscape page at full size, with no setting changed. Elsewhere, set A4 paper, l
 no headers or footers, and a scale of 100% ("actual size", not "fit to page"). The checkered border
 should be 286 mm wide. If it's less, the millimeters below have shrunk with it.
 
+A name may have any ending or none, except one that a browser would misread. `.svg` is refused for a
+pack's mats or keys, and `.html` or `.htm` for a single mat, its key or the page of answers.
+
 It exits with 1 if it finds no puzzle or too few, and then writes nothing. It exits with 2 for a wrong
 argument, such as two outputs sent to one file, and with 3 if it can't save. The mats are written
 first, then the keys, then the answers, and what's already written stays.
@@ -105,6 +108,7 @@ that the pack's size is the one given to `--pack`, and that each puzzle gets its
   check puts within 3 mm of a topping's center crosses its picture (src/art.tests).
 - That the mat and the key each arrive whole, and neither replaces the other (test/destinations.sh).
   The same for a pack's three files (test/pack_destinations.sh).
+- That just the names with the wrong ending are refused, and nothing is then written (src/main.tests).
 - That a pack's files have one page for each puzzle chosen, which is that seed's single sheet with its
   label, and that each answer line is its mat's (src/main.tests).
 - That Chromium prints each sheet to PDF as one A4 landscape page at full size, alone and in packs of

@@ -7,6 +7,7 @@ import ./lanes { has_wrong_lane, is_giveaway }
 import ./maker { Order }
 import ./mat
 import ./no_puzzle { NoPuzzle }
+import ./outputs { Output, format_named }
 import ./pack { PackSize, TooFewMats }
 import ./pizza { Kind, Share, max_share }
 import ./seeds
@@ -78,6 +79,27 @@ fn Options.first_order(self) -> Order {
     marks: @marks,
     share: if @toppings.is_empty() { usual_share } else { @toppings },
   }
+}
+
+fn Options.file(self, output: Output) -> read cli.File? {
+  match output {
+    :mats => @out
+    :keys => @key
+    :answers => @answers
+  }
+}
+
+// Says which option is the first whose name would have a browser misread its file, if there is one.
+fn Options.ending_problem(self) -> LogLine? {
+  for output in Output.all {
+    file = @file(output) else continue
+    format = output.format(is_pack: @pack is not none)
+    if format_named(file.text()) is some(named) and named != format {
+      return "{output.option} is saved as {format.title}, so end its name in {format.ending}"
+    }
+  }
+
+  none
 }
 
 fn run(options: Options, first: Order) {
@@ -167,6 +189,10 @@ fn Options.has_answers_clash(self) -> Bool {
 
 fn main() -> u8 {
   options = cli.read<Options>("pizza-cuts") catch e { return cli.report(e) }
+  if options.ending_problem() is some(problem) {
+    return cli.report(cli.invalid("pizza-cuts", problem))
+  }
+
   order = options.first_order()
   {
     if options.pack is some(size) { run_pack(options, order, size) } else { run(options, order) }

@@ -343,16 +343,15 @@ test "a pack's keys never replace its mats" with scenarios {
 }
 
 test "a pack's answers never replace its mats or its keys" with scenarios {
-  path = each("./mats.html", "./keys.html")
+  path = each("./mats", "./keys")
   with_tool(() => {
-    expect run_command("--pack 2 --seed 6 -o mats.html --key keys.html --answers {path}")
-      == CommandResult {
-        exit_code: 2,
-        stderr: "pizza-cuts: --answers is where the mats or the keys go, so the answers weren't written\n",
-      }
+    expect run_command("--pack 2 --seed 6 -o mats --key keys --answers {path}") == CommandResult {
+      exit_code: 2,
+      stderr: "pizza-cuts: --answers is where the mats or the keys go, so the answers weren't written\n",
+    }
 
-    expect saved("mats.html") == run_command("--pack 2 --seed 6 --key later.html").stdout
-    expect saved("keys.html") == saved("later.html")
+    expect saved("mats") == run_command("--pack 2 --seed 6 --key later.html").stdout
+    expect saved("keys") == saved("later.html")
   })
 }
 
