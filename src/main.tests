@@ -578,3 +578,25 @@ test "only a name's last ending counts, in any capitals" with scenarios {
   )
   with_tool(() => expect_saved_or_refused(pack_option, endings))
 }
+
+const old_copy = "old\n"
+
+fn long_name() -> Text { "k".repeat(300) }
+
+test "a key's name that's too long doesn't hold up the mat" with scenarios {
+  with_tool(() => {
+    write_file("mat.svg", old_copy)
+    expect run_command("--seed 6 -o mat.svg --key {long_name()}").exit_code == 3
+    expect saved("mat.svg") == run_command("--seed 6").stdout
+  })
+}
+
+test "an answers' name that's too long doesn't hold up the mats or the keys" with scenarios {
+  with_tool(() => {
+    for path in ["mats.html", "keys.html"] { write_file(path, old_copy) }
+    made = run_command("--pack 2 --seed 6 -o mats.html --key keys.html --answers {long_name()}")
+    expect made.exit_code == 3 and made.stdout == ""
+    expect saved("mats.html") == run_command("--pack 2 --seed 6 --key later.html").stdout
+    expect saved("keys.html") == saved("later.html")
+  })
+}
