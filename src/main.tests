@@ -1,4 +1,5 @@
 // These tests run the real main on a simulated machine.
+import file_details
 import server/scenarios {
   CommandResult, main_host, read_file, read_file_bytes, run_command, write_file,
 }
@@ -598,5 +599,61 @@ test "an answers' name that's too long doesn't hold up the mats or the keys" wit
     expect made.exit_code == 3 and made.stdout == ""
     expect saved("mats.html") == run_command("--pack 2 --seed 6 --key later.html").stdout
     expect saved("keys.html") == saved("later.html")
+  })
+}
+
+type Obstacle =
+  | missing_folder
+  | file_as_folder
+  | locked_folder
+  | folder_as_file
+  | long_name
+  | link_to_itself
+  | looping_folder
+
+// Sets up the disk, and returns a name that can't be saved to.
+fn Obstacle.set_up(self) -> Text {
+  write_file("folder/file", "")
+  file_details.make_symlink("loop", "loop")
+  main_host().edit_disk(disk => { disk.denied = ["locked", "locked/inside"] })
+  match self {
+    :missing_folder => "missing/inside"
+    :file_as_folder => "folder/file/inside"
+    :locked_folder => "locked/inside"
+    :folder_as_file => "folder"
+    :long_name => long_name()
+    :link_to_itself => "loop"
+    :looping_folder => "loop/inside"
+  }
+}
+
+test "whatever stops a save, the files before it are new and those after it are untouched"
+    with scenarios {
+  set_time_limit(120s)
+  (order, option_list) = each(
+    (quick_order, "--out --key"),
+    ("{quick_order} --pack 2", "--out --key"),
+    ("{quick_order} --pack 2", "--out --answers"),
+    ("{quick_order} --pack 2", "--out --key --answers"),
+  )
+  options = option_list.words().list()
+  (blocked, obstacle, has_old_copies) =
+    (each(0..options.size), each(Obstacle.all), each(false, true))
+  with_tool(() => {
+    bad_name = obstacle.set_up()
+    var plain = "", named = ""
+    for index, option in options {
+      plain.add(" {option} plain{index}")
+      named.add(if index == blocked { " {option} {bad_name}" } else { " {option} file{index}" })
+      if has_old_copies { write_file("file{index}", old_copy) }
+    }
+
+    expect run_command("{order} {plain}").exit_code == 0
+    made = run_command("{order} {named}")
+    expect made.exit_code == 3 and made.stdout == "" and made.stderr.contains(bad_name)
+    for index in 0..blocked { expect read_file("file{index}") == saved("plain{index}") }
+    for index in blocked + 1..options.size {
+      expect read_file("file{index}") == if has_old_copies { some(old_copy) } else { none }
+    }
   })
 }
