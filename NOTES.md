@@ -71,5 +71,5 @@
   Only the name as typed counts, so a link's target and standard output aren't checked.
 - Files are replaced without asking. The mats are written first, then the keys, then the answers. If
   one would go to the same file or stream as an earlier one, by any name or by a shell's `>`, the
-  command stops there, names that option and exits with 2. If one can't be saved, as in a folder
-  that I may not look in, it stops there and exits with 3. What's already written stays.
+  command stops there, names that option and exits with 2. If one can't be saved, for whatever
+  reason, the earlier ones are written first, and it stops there and exits with 3. They stay written.

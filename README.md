@@ -118,8 +118,9 @@ that the pack's size is the one given to `--pack`, and that each puzzle gets its
   no choice of seeds and nothing else on any sheet (src/main.tests). That the widest hint is in type of
   at least 4 mm, and clear of everything else, with five toppings and each count of marks
   (test/printing.py).
-- That the mats are written first when a later file's folder is locked, on a simulated disk. They may
-  not be written if that file's name is too long, or is a link to itself (see REVIEWS.md).
+- That when a file can't be saved, those before it are new and those after it are untouched. Missing
+  and locked folders, long names and looping links are among the causes tried, on a simulated disk
+  (src/main.tests) and some on a real one (test/failed_saves.sh).
 - That a mat is what the arguments asked for, and that its footer alone gives it and its key again,
   also after other seeds were passed over.
 - Which seeds a pack keeps, and that its first footer gives it again. test/printed_packs.sh pins the

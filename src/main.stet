@@ -122,12 +122,9 @@ fn run(options: Options, first: Order) {
   hint = puzzle.hint(options.hints else 0)
 
   // Saving the mat makes a new file. So it can join two names that led nowhere, or part its own
-  // name from a standard output that's still on the old file. A name that's out of reach is
-  // reported the second time, so that it doesn't hold up the mat.
-  had_one_destination = options.has_one_destination() catch io.Error { reason: :denied, .. } {
-    false
-  }
-
+  // name from a standard output that's still on the old file. A name that can't be looked up,
+  // for whatever reason, is reported the second time, so that it doesn't hold up the mat.
+  had_one_destination = options.has_one_destination() catch _ { false }
   io.save_or_print(options.out?.path(), add => add(mat.svg(order, puzzle.pizza, hint: hint)))
   if had_one_destination or options.has_one_destination() { fail OneDestination.key }
 
@@ -154,11 +151,8 @@ fn run_pack(options: Options, first: Order, size: PackSize) {
   chosen = pack.make(first, size)
 
   // As in `run`, names are compared both before and after the saves that could change them.
-  had_one_destination = options.has_one_destination() catch io.Error { reason: :denied, .. } {
-    false
-  }
-
-  had_answers_clash = options.has_answers_clash() catch io.Error { reason: :denied, .. } { false }
+  had_one_destination = options.has_one_destination() catch _ { false }
+  had_answers_clash = options.has_answers_clash() catch _ { false }
   io.save_or_print(options.out?.path(), add => add(chosen.mats_html(options.hints else 0)))
   if had_one_destination or options.has_one_destination() { fail OneDestination.keys }
 
