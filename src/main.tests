@@ -176,12 +176,34 @@ test "the warning comes just when a diner finds no lane but the answer's" (seed:
   })
 }
 
-test "a giveaway whose key can't be written reports only that" with scenarios {
+test "a giveaway whose key goes to the mat's place is still warned of" with scenarios {
   with_tool(() => {
     expect run_command("--seed 2 --cuts 2 --marks 6 -o a --key a {five_toppings}")
       == CommandResult {
         exit_code: 2,
-        stderr: "pizza-cuts: --key is where the mat goes, so only the mat was written\n",
+        stderr: "{warning}pizza-cuts: --key is where the mat goes, so only the mat was written\n",
+      }
+  })
+}
+
+test "a giveaway whose key can't be saved is still warned of" with scenarios {
+  with_tool(() => {
+    order = "--seed 4916 --marks 10 pepper basil mushroom pepperoni"
+    expect run_command("{order} -o mat.svg --key missing/key.svg") == CommandResult {
+      exit_code: 3,
+      stderr: "{warning}pizza-cuts: \"missing/key.svg\": no such file or folder\n",
+    }
+
+    expect saved("mat.svg") == run_command(order).stdout
+  })
+}
+
+test "a giveaway that can't be saved gets no warning" with scenarios {
+  with_tool(() => {
+    expect run_command("--seed 2 --cuts 2 --marks 6 -o missing/a --key b {five_toppings}")
+      == CommandResult {
+        exit_code: 3,
+        stderr: "pizza-cuts: \"missing/a\": no such file or folder\n",
       }
   })
 }
