@@ -10,6 +10,7 @@ import ./no_puzzle { NoPuzzle }
 import ./outputs { Output, format_named }
 import ./pack { PackSize, TooFewMats }
 import ./pizza { Kind, Share, max_share }
+import ./puzzle { Puzzle }
 import ./seeds
 
 const usual_share: Share = [:pepperoni, :mushroom, :olive]
@@ -72,6 +73,9 @@ claim before key.svg(order, puzzle, number) {
 // No mat gets around the claims on `run` and `run_pack`.
 claim never uses mat.svg except [run, run_pack]
 
+// Nothing is saved or printed in a way that the claims about saves don't see.
+claim never uses io.save_or_print except [Options.save]
+
 fn Options.first_order(self) -> Order {
   Order {
     seed: @seed else seeds.draw(),
@@ -102,6 +106,8 @@ fn Options.ending_problem(self) -> LogLine? {
   none
 }
 
+spec fn is_written(wanted: Output) -> Bool { Options.save(output: wanted) returned _ }
+
 fn run(options: Options, first: Order) {
   // A mat whose seed the command chose is never a giveaway.
   claim before mat.svg(_, shown) {
@@ -119,24 +125,34 @@ fn run(options: Options, first: Order) {
     (copy first, maker.make(first))
   }
 
+  save_sheets(options, order, puzzle)
+}
+
+fn save_sheets(options: Options, order: Order, puzzle: Puzzle) {
+  // A giveaway is never written without its warning, whatever fails afterward.
+  claim after Options.save(_, output) returned _ {
+    output != :mats or has_wrong_lane(puzzle) or warn_of_giveaway called
+  }
+
+  // Only a giveaway that has been written gets the warning.
+  claim before warn_of_giveaway() { is_written(:mats) and not has_wrong_lane(puzzle) }
+
   hint = puzzle.hint(options.hints else 0)
 
   // Saving the mat makes a new file. So it can join two names that led nowhere, or part its own
   // name from a standard output that's still on the old file. A name that can't be looked up,
   // for whatever reason, is reported the second time, so that it doesn't hold up the mat.
   had_one_destination = options.has_one_destination() catch _ { false }
-  io.save_or_print(options.out?.path(), add => add(mat.svg(order, puzzle.pizza, hint: hint)))
+  options.save(:mats, mat.svg(order, puzzle.pizza, hint: hint))
   if had_one_destination or options.has_one_destination() { fail OneDestination.key }
+  if options.key is not none { options.save(:keys, key.svg(order, puzzle)) }
+  if is_giveaway(puzzle) { warn_of_giveaway() }
+}
 
-  if options.key?.path() is some(key_path) {
-    io.save_or_print(key_path, add => add(key.svg(order, puzzle)))
-  }
-
-  if is_giveaway(puzzle) {
-    Log.line(
-      "pizza-cuts: this mat is a giveaway, as its only lanes are the answer's; try another seed"
-    )
-  }
+fn warn_of_giveaway() {
+  Log.line(
+    "pizza-cuts: this mat is a giveaway, as its only lanes are the answer's; try another seed"
+  )
 }
 
 fn run_pack(options: Options, first: Order, size: PackSize) {
@@ -153,18 +169,16 @@ fn run_pack(options: Options, first: Order, size: PackSize) {
   // As in `run`, names are compared both before and after the saves that could change them.
   had_one_destination = options.has_one_destination() catch _ { false }
   had_answers_clash = options.has_answers_clash() catch _ { false }
-  io.save_or_print(options.out?.path(), add => add(chosen.mats_html(options.hints else 0)))
+  options.save(:mats, chosen.mats_html(options.hints else 0))
   if had_one_destination or options.has_one_destination() { fail OneDestination.keys }
-
-  if options.key?.path() is some(key_path) {
-    io.save_or_print(key_path, add => add(chosen.keys_html()))
-  }
-
+  if options.key is not none { options.save(:keys, chosen.keys_html()) }
   if had_answers_clash or options.has_answers_clash() { fail OneDestination.answers }
+  if options.answers is not none { options.save(:answers, answers.svg(chosen)) }
+}
 
-  if options.answers?.path() is some(answers_path) {
-    io.save_or_print(answers_path, add => add(answers.svg(chosen)))
-  }
+// Saves to the output's file, or prints if it has none.
+fn Options.save(self, output: Output, contents: Str) {
+  io.save_or_print(@file(output)?.path(), add => add(contents))
 }
 
 // Whether the mat and the key are both sent to one file or stream that exists now.
