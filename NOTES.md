@@ -22,6 +22,7 @@
 11. Every cut in a hint is a cut of that mat's own answer.
 12. Asking for hints never changes which pizza or pack a seed gives.
 13. An option's `.svg` file never gets HTML, and its `.html` or `.htm` file never gets a bare SVG.
+14. A giveaway is never written without its warning.
 
 ## Other rules that a user would notice
 - A mat has 2 to 4 cuts and 6 to 24 marks. Every piece gets the same share, of at most five toppings.
@@ -33,8 +34,8 @@
   nothing and exits with 1. If it met a giveaway it says so, and otherwise gives the last seed's
   message.
 - With `--seed` and no `--pack`, only that seed is tried. A giveaway is still written, and the exit
-  code is 0. One line on standard error says so, once the sheets are written. Any other success leaves
-  it empty.
+  code is 0. One line on standard error says so, as soon as the mat is written, whatever then becomes
+  of its key. A mat that wasn't written gets no warning. Any other success leaves standard error empty.
 - A pack has 1 to 100 mats, with the same cut count, marks and toppings. Its seeds rise from `--seed`,
   or from a random one below a million. They go on past 999999, and after 4294967295 comes 0.
 - A pack silently passes over any seed, even the one given, that gives no puzzle, a giveaway, or the

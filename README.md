@@ -78,6 +78,8 @@ These are **proved** too. Like the rules above, they hold for a mat alone or in 
   toppings, marks and number of cuts.
 - A mat is never a giveaway, unless it's a single mat that you asked for with `--seed`. Each puzzle is
   **checked** for that, and the check misses no giveaway and raises no false alarm.
+- Once a giveaway's save has succeeded, the command doesn't finish without giving the warning, even if
+  the key fails. No other mat gets it, and nor does one that wasn't saved. Its words are only tested.
 - A hint is written from the first cuts of its own mat's answer, as many as were asked for, and never
   from all of them.
 

@@ -144,9 +144,9 @@ fn save_sheets(options: Options, order: Order, puzzle: Puzzle) {
   // for whatever reason, is reported the second time, so that it doesn't hold up the mat.
   had_one_destination = options.has_one_destination() catch _ { false }
   options.save(:mats, mat.svg(order, puzzle.pizza, hint: hint))
+  if is_giveaway(puzzle) { warn_of_giveaway() }
   if had_one_destination or options.has_one_destination() { fail OneDestination.key }
   if options.key is not none { options.save(:keys, key.svg(order, puzzle)) }
-  if is_giveaway(puzzle) { warn_of_giveaway() }
 }
 
 fn warn_of_giveaway() {
