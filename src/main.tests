@@ -679,3 +679,22 @@ test "whatever stops a save, the files before it are new and those after it are 
     }
   })
 }
+
+fn not_written(options: Str) -> Text {
+  "pizza-cuts: not written: {options}; any older copy may not match\n"
+}
+
+test "I'm told when new mats are left beside old answers" with scenarios {
+  with_tool(() => {
+    for path in ["mats.html", "answers.svg"] { write_file(path, old_copy) }
+    order = "--pack 3 --seed 100"
+    expect run_command("{order} -o mats.html --key missing/keys.html --answers answers.svg")
+      == CommandResult {
+        exit_code: 3,
+        stderr: "pizza-cuts: \"missing/keys.html\": no such file or folder\n"
+          + not_written("--key, --answers"),
+      }
+
+    expect saved("mats.html") == run_command(order).stdout and saved("answers.svg") == old_copy
+  })
+}

@@ -22,3 +22,12 @@ for name in loop "$(printf '%0300d' 0)"; do
   cmp mats mats.html
   cmp keys keys.html
 done
+
+# Descriptor 4 is a pipe whose reader has gone, as after `| lp` with no printer.
+mkfifo pipe
+exec 3<> pipe 4> pipe 3<&-
+for name in /dev/stdout /dev/fd/1 /dev/./stdout /proc/self/fd/1; do
+  fail_to_save --pack 2 --seed 6 --out mats.html --key "$name" --answers answers.svg >&4
+  grep -qx 'pizza-cuts: not written: --key, --answers; any older copy may not match' err
+  [ ! -e answers.svg ]
+done
