@@ -108,6 +108,10 @@ fn Options.ending_problem(self) -> LogLine? {
 
 spec fn is_written(wanted: Output) -> Bool { Options.save(output: wanted) returned _ }
 
+spec fn is_missing(options: Options, output: Output) -> Bool {
+  options.file(output) is not none and not is_written(output)
+}
+
 fn run(options: Options, first: Order) {
   // A mat whose seed the command chose is never a giveaway.
   claim before mat.svg(_, shown) {
@@ -137,6 +141,11 @@ fn save_sheets(options: Options, order: Order, puzzle: Puzzle) {
   // Only a giveaway that has been written gets the warning.
   claim before warn_of_giveaway() { is_written(:mats) and not has_wrong_lane(puzzle) }
 
+  // Success means that every file was written. A save's failure is only passed on by itself if the
+  // mats weren't, since older files may not match new mats.
+  claim if succeeds { is_written(:mats) and not is_missing(options, :keys) }
+  claim if fails io.Error(_) { not is_written(:mats) }
+
   hint = puzzle.hint(options.hints else 0)
 
   // Saving the mat makes a new file. So it can join two names that led nowhere, or part its own
@@ -163,6 +172,14 @@ fn run_pack(options: Options, first: Order, size: PackSize) {
 
   // A mat's hint has as many cuts as were asked for.
   claim before mat.svg(_, _, _, given) { given.size == (options.hints else 0) }
+
+  // Success means that every file was written. A save's failure is only passed on by itself if the
+  // mats weren't, since older files may not match new mats.
+  claim if succeeds {
+    is_written(:mats) and not is_missing(options, :keys) and not is_missing(options, :answers)
+  }
+
+  claim if fails io.Error(_) { not is_written(:mats) }
 
   chosen = pack.make(first, size)
 

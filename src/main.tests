@@ -649,7 +649,7 @@ fn Obstacle.set_up(self) -> Text {
   }
 }
 
-test "whatever stops a save, the files before it are new and those after it are untouched"
+test "whatever stops a save, earlier files are new, and the rest are untouched and listed"
     with scenarios {
   set_time_limit(120s)
   (order, option_list) = each(
@@ -673,6 +673,12 @@ test "whatever stops a save, the files before it are new and those after it are 
     expect run_command("{order} {plain}").exit_code == 0
     made = run_command("{order} {named}")
     expect made.exit_code == 3 and made.stdout == "" and made.stderr.contains(bad_name)
+    if blocked == 0 {
+      expect not made.stderr.contains("not written")
+    } else {
+      expect made.stderr.cut('\n').1 == not_written(options[blocked..].join(", "))
+    }
+
     for index in 0..blocked { expect read_file("file{index}") == saved("plain{index}") }
     for index in blocked + 1..options.size {
       expect read_file("file{index}") == if has_old_copies { some(old_copy) } else { none }
