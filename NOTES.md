@@ -23,6 +23,7 @@
 12. Asking for hints never changes which pizza or pack a seed gives.
 13. An option's `.svg` file never gets HTML, and its `.html` or `.htm` file never gets a bare SVG.
 14. A giveaway is never written without its warning.
+15. If new mats are written and a key or page of answers that I asked for isn't, I'm told.
 
 ## Other rules that a user would notice
 - A mat has 2 to 4 cuts and 6 to 24 marks. Every piece gets the same share, of at most five toppings.
@@ -74,3 +75,7 @@
   one would go to the same file or stream as an earlier one, by any name or by a shell's `>`, the
   command stops there, names that option and exits with 2. If one can't be saved, for whatever
   reason, the earlier ones are written first, and it stops there and exits with 3. They stay written.
+- When a save fails after the mats were written, its message is followed by `pizza-cuts: not written:
+  --key, --answers; any older copy may not match`, with just those that were asked for and not written.
+  Their old files are left alone. There's no such line if the mats can't be saved, or for two outputs
+  sent to one place, whose own message says what was left out.

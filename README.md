@@ -53,7 +53,9 @@ pack's mats or keys, and `.html` or `.htm` for a single mat, its key or the page
 
 It exits with 1 if it finds no puzzle or too few, and then writes nothing. It exits with 2 for a wrong
 argument, such as two outputs sent to one file, and with 3 if it can't save. The mats are written
-first, then the keys, then the answers, and what's already written stays.
+first, then the keys, then the answers, and what's already written stays. If a save fails after the
+mats, a second line lists the options whose files weren't written. Any older copies of those are still
+there, and may not match the new mats.
 
 Few seeds find room for five toppings with four cuts, or with three cuts on 8 or 9 marks. Four
 toppings with four cuts can fail too. Few rule out a second answer for one topping with two cuts and
@@ -80,6 +82,9 @@ These are **proved** too. Like the rules above, they hold for a mat alone or in 
   **checked** for that, and the check misses no giveaway and raises no false alarm.
 - Once a giveaway's save has succeeded, the command doesn't finish without giving the warning, even if
   the key fails. No other mat gets it, and nor does one that wasn't saved. Its words are only tested.
+- A run only succeeds if every file that you asked for was saved. If a save fails after the mats, the
+  list of what wasn't written has `--key` and `--answers` just when they were asked for and not saved.
+  Printing that list is only tested.
 - A hint is written from the first cuts of its own mat's answer, as many as were asked for, and never
   from all of them.
 

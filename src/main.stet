@@ -7,7 +7,7 @@ import ./lanes { has_wrong_lane, is_giveaway }
 import ./maker { Order }
 import ./mat
 import ./no_puzzle { NoPuzzle }
-import ./outputs { Output, format_named }
+import ./outputs { Output, Unfinished, format_named }
 import ./pack { PackSize, TooFewMats }
 import ./pizza { Kind, Share, max_share }
 import ./puzzle { Puzzle }
@@ -145,6 +145,9 @@ fn save_sheets(options: Options, order: Order, puzzle: Puzzle) {
   // mats weren't, since older files may not match new mats.
   claim if succeeds { is_written(:mats) and not is_missing(options, :keys) }
   claim if fails io.Error(_) { not is_written(:mats) }
+  claim if fails Unfinished(stop) {
+    is_written(:mats) and stop.unwritten.has(:keys) == is_missing(options, :keys)
+  }
 
   hint = puzzle.hint(options.hints else 0)
 
@@ -154,8 +157,13 @@ fn save_sheets(options: Options, order: Order, puzzle: Puzzle) {
   had_one_destination = options.has_one_destination() catch _ { false }
   options.save(:mats, mat.svg(order, puzzle.pizza, hint: hint))
   if is_giveaway(puzzle) { warn_of_giveaway() }
-  if had_one_destination or options.has_one_destination() { fail OneDestination.key }
-  if options.key is not none { options.save(:keys, key.svg(order, puzzle)) }
+
+  {
+    if had_one_destination or options.has_one_destination() { fail OneDestination.key }
+    if options.key is not none { options.save(:keys, key.svg(order, puzzle)) }
+  } catch io.Error(cause) {
+    fail Unfinished { cause, unwritten: options.asked_for([:keys]) }
+  }
 }
 
 fn warn_of_giveaway() {
@@ -180,6 +188,11 @@ fn run_pack(options: Options, first: Order, size: PackSize) {
   }
 
   claim if fails io.Error(_) { not is_written(:mats) }
+  claim if fails Unfinished(stop) {
+    is_written(:mats)
+      and stop.unwritten.has(:keys) == is_missing(options, :keys)
+      and stop.unwritten.has(:answers) == is_missing(options, :answers)
+  }
 
   chosen = pack.make(first, size)
 
@@ -187,10 +200,24 @@ fn run_pack(options: Options, first: Order, size: PackSize) {
   had_one_destination = options.has_one_destination() catch _ { false }
   had_answers_clash = options.has_answers_clash() catch _ { false }
   options.save(:mats, chosen.mats_html(options.hints else 0))
-  if had_one_destination or options.has_one_destination() { fail OneDestination.keys }
-  if options.key is not none { options.save(:keys, chosen.keys_html()) }
-  if had_answers_clash or options.has_answers_clash() { fail OneDestination.answers }
-  if options.answers is not none { options.save(:answers, answers.svg(chosen)) }
+
+  {
+    if had_one_destination or options.has_one_destination() { fail OneDestination.keys }
+    if options.key is not none { options.save(:keys, chosen.keys_html()) }
+  } catch io.Error(cause) {
+    fail Unfinished { cause, unwritten: options.asked_for([:keys, :answers]) }
+  }
+
+  {
+    if had_answers_clash or options.has_answers_clash() { fail OneDestination.answers }
+    if options.answers is not none { options.save(:answers, answers.svg(chosen)) }
+  } catch io.Error(cause) {
+    fail Unfinished { cause, unwritten: options.asked_for([:answers]) }
+  }
+}
+
+fn Options.asked_for(self, among: [Output]) -> List<Output> {
+  among.filter(output => @file(output) is not none)
 }
 
 // Saves to the output's file, or prints if it has none.
@@ -227,6 +254,10 @@ fn main() -> u8 {
       TooFewMats(reason) => io.report(1, "pizza-cuts: {reason.message()}")
       OneDestination(reason) => io.report(2, "pizza-cuts: {reason.message}")
       io.Error(reason) => io.report(3, "pizza-cuts: {reason}")
+      Unfinished(stop) => {
+        Log.line("pizza-cuts: {stop.cause}")
+        io.report(3, "pizza-cuts: {stop.message()}")
+      }
     }
   }
 

@@ -191,7 +191,8 @@ test "a giveaway whose key can't be saved is still warned of" with scenarios {
     order = "--seed 4916 --marks 10 pepper basil mushroom pepperoni"
     expect run_command("{order} -o mat.svg --key missing/key.svg") == CommandResult {
       exit_code: 3,
-      stderr: "{warning}pizza-cuts: \"missing/key.svg\": no such file or folder\n",
+      stderr: "{warning}pizza-cuts: \"missing/key.svg\": no such file or folder\n"
+        + not_written("--key"),
     }
 
     expect saved("mat.svg") == run_command(order).stdout

@@ -1,4 +1,6 @@
-// The files that the command writes, and what their names may be.
+// The files that the command writes, what their names may be, and what to say if some are left out.
+import io
+import system
 
 // These are in the order that they're written.
 pub table Output | option: LogLine {
@@ -26,4 +28,12 @@ pub fn format_named(name: Str) -> Format? {
     "html" | "htm" => :html
     else => none
   }
+}
+
+// A save that failed after the mats were written.
+pub data Unfinished { cause: io.Error, unwritten: List<Output> }
+
+pub fn Unfinished.message(self) -> LogLine {
+  options = @unwritten.map(output => output.option.unquoted()).join(", ")
+  "not written: {system.unquoted_line(options)}; any older copy may not match"
 }
