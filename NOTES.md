@@ -79,3 +79,5 @@
   --key, --answers; any older copy may not match`, with just those that were asked for and not written.
   Their old files are left alone. There's no such line if the mats can't be saved, or for two outputs
   sent to one place, whose own message says what was left out.
+- A key or page of answers that's sent down a pipe whose reader has gone is such a failed save, even
+  on standard output.

@@ -75,6 +75,7 @@ claim never uses mat.svg except [run, run_pack]
 
 // Nothing is saved or printed in a way that the claims about saves don't see.
 claim never uses io.save_or_print except [Options.save]
+claim never uses io.write_stdout except [Options.save]
 
 fn Options.first_order(self) -> Order {
   Order {
@@ -222,7 +223,17 @@ fn Options.asked_for(self, among: [Output]) -> List<Output> {
 
 // Saves to the output's file, or prints if it has none.
 fn Options.save(self, output: Output, contents: Str) {
-  io.save_or_print(@file(output)?.path(), add => add(contents))
+  // Where `save_or_print` prints, a closed pipe ends the program in silence. That won't do once
+  // there are new mats.
+  if output != :mats and @file(output)?.path() is some(path) and is_piped_stdout(path) {
+    io.write_stdout(contents)
+  } else {
+    io.save_or_print(@file(output)?.path(), add => add(contents))
+  }
+}
+
+fn is_piped_stdout(path: Path) -> Bool {
+  io.stat(path)?.kind is some(:pipe | :socket) and io.is_same_file(path, "/dev/stdout")
 }
 
 // Whether the mat and the key are both sent to one file or stream that exists now.
