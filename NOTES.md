@@ -1,9 +1,9 @@
 # Notes
 
 ## Open questions
-- Is it right to refuse `--cuts 2 --hints 2`? Hints were asked for as 1 or 2 cuts, with no exception,
-  but that hint would be the whole answer, against rule 5. So today the command exits with 2, names
-  `--hints` and writes nothing. A mat with two cuts can have `--hints 1`.
+- Is a mat "written" if the disk reports an error at the very end of its save, when the new file is in
+  place but may not survive a power cut? Today that counts as mats that can't be saved: the command
+  names their file and exits with 3, with no "not written" line and no warning of a giveaway.
 
 ## Rules that must always hold
 1. When I make the answer's cuts, every piece has exactly the toppings that the mat asks for. No

@@ -39,6 +39,12 @@ over, or 20 of them give no puzzle, and says how to make the mats that it found.
 few answers: two cuts on six marks give no pack of 40. Any mat's footer makes that pizza again, and
 the first mat's footer with `--pack N` makes the whole pack again.
 
+**A nearby seed repeats a pack.** `--pack 40 --seed 1` and `--pack 40 --seed 2` share 39 pizzas, so
+don't use the week's number as the seed. Other toppings needn't help: `--pack 40 --seed 1 pepper basil
+pineapple` has the same 40 answers as the first. For fresh pizzas, leave out `--seed`, or start after
+the last mat's seed, which is in its footer. That first pack ends at seed 40, so go on with
+`--seed 41`. A few answers may still come up again by chance, on other pizzas.
+
 A *hint* gets a table started. It's one more line on the mat, with the first cuts that its key lists,
 such as `Hint: cut from 2 to 11, and from 4 to 15.` Nothing else changes, not even the footer, so
 add `--hints` again to reprint it. `--cuts 2 --hints 2` is refused, since that's the whole answer.
@@ -94,9 +100,11 @@ that the pack's size is the one given to `--pack`, and that each puzzle gets its
 
 **Where the proofs stop:**
 - They say nothing of whether a puzzle is found, or which one.
-- They end where the drawing starts, so they don't cover the words and pictures that are printed, or
-  how the files are saved. A topping is a circle to them, and so is the cheese. A dot is a point.
-- They say nothing of a pack's page of answers.
+- They end where the drawing starts, so they don't cover the words and pictures that are printed. A
+  topping is a circle to them, and so is the cheese. A dot is a point.
+- They know which saves succeeded, but not what went into which file. They don't cover a run that's
+  killed, or a disk that reports a failure after the file has been replaced (see NOTES.md).
+- They say nothing of what's on a pack's page of answers.
 - They look for a bare piece at every 1/12 mm, except in the outermost 1/12 mm of the crust.
 - They share some definitions with the check, so a slip in one would get past both: where the marks
   are, which side of a cut a spot is on, how a piece's toppings are counted, when two sets of cuts
@@ -125,9 +133,10 @@ that the pack's size is the one given to `--pack`, and that each puzzle gets its
   no choice of seeds and nothing else on any sheet (src/main.tests). That the widest hint is in type of
   at least 4 mm, and clear of everything else, with five toppings and each count of marks
   (test/printing.py).
-- That when a file can't be saved, those before it are new and those after it are untouched. Missing
-  and locked folders, long names and looping links are among the causes tried, on a simulated disk
-  (src/main.tests) and some on a real one (test/failed_saves.sh).
+- That when a file can't be saved, those before it are new and those after it are untouched, and
+  the message lists what wasn't written. Missing and locked folders, long names and looping links are
+  tried on a simulated disk (src/main.tests). The last two are also tried on a real one, and so is a
+  closed pipe (test/failed_saves.sh).
 - That a mat is what the arguments asked for, and that its footer alone gives it and its key again,
   also after other seeds were passed over.
 - Which seeds a pack keeps, and that its first footer gives it again. test/printed_packs.sh pins the
