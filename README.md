@@ -88,9 +88,9 @@ These are **proved** too. Like the rules above, they hold for a mat alone or in 
   **checked** for that, and the check misses no giveaway and raises no false alarm.
 - Once a giveaway's save has succeeded, the command doesn't finish without giving the warning, even if
   the key fails. No other mat gets it, and nor does one that wasn't saved. Its words are only tested.
-- A run only succeeds if every file that you asked for was saved. If a save fails after the mats, the
-  list of what wasn't written has `--key` and `--answers` just when they were asked for and not saved.
-  Printing that list is only tested.
+- The saving only counts as a success if every file that you asked for was saved. If a save fails after
+  the mats, the list of what wasn't written has `--key` and `--answers` just when they were asked for
+  and not saved. Printing that list, and the exit code, are only tested.
 - A hint is written from the first cuts of its own mat's answer, as many as were asked for, and never
   from all of them.
 
@@ -102,8 +102,9 @@ that the pack's size is the one given to `--pack`, and that each puzzle gets its
 - They say nothing of whether a puzzle is found, or which one.
 - They end where the drawing starts, so they don't cover the words and pictures that are printed. A
   topping is a circle to them, and so is the cheese. A dot is a point.
-- They know which saves succeeded, but not what went into which file. They don't cover a run that's
-  killed, or a disk that reports a failure after the file has been replaced (see NOTES.md).
+- They know which saves succeeded, but not what went into which file, or which option named it. They
+  don't cover a run that's killed, or a disk that reports a failure after the file has been replaced
+  (see NOTES.md).
 - They say nothing of what's on a pack's page of answers.
 - They look for a bare piece at every 1/12 mm, except in the outermost 1/12 mm of the crust.
 - They share some definitions with the check, so a slip in one would get past both: where the marks

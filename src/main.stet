@@ -76,6 +76,10 @@ claim never uses mat.svg except [run, run_pack]
 // Nothing is saved or printed in a way that the claims about saves don't see.
 claim never uses io.save_or_print except [Options.save]
 claim never uses io.write_stdout except [Options.save]
+claim never uses Options.save except [save_sheets, run_pack]
+
+// No pack is warned of.
+claim never uses warn_of_giveaway except [save_sheets]
 
 fn Options.first_order(self) -> Order {
   Order {
