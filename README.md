@@ -24,7 +24,7 @@ Build it with `stet build`, and then:
 | `--hints N` | 1 or 2 cuts to give on each mat, and fewer than `--cuts` | no hint |
 | `-o`, `--out FILE` | Where the mat goes, or a pack's mats | standard output |
 | `--key FILE` | Where the key goes, or a pack's keys | no key |
-| `--answers FILE` | Where a pack's page of answers goes | no such page |
+| `--answers FILE` | Where a pack's page of answers goes. It needs `--pack` | no such page |
 
 A *giveaway* is a puzzle whose only clear lanes between the toppings are the answer's cuts. With no
 `--seed`, the command passes over those, and over seeds that give no puzzle. It gives up after 20
@@ -61,7 +61,8 @@ It exits with 1 if it finds no puzzle or too few, and then writes nothing. It ex
 argument, such as two outputs sent to one file, and with 3 if it can't save. The mats are written
 first, then the keys, then the answers, and what's already written stays. If a save fails after the
 mats, a second line lists the options whose files weren't written. Any older copies of those are still
-there, and may not match the new mats.
+there, and may not match the new mats. Files are replaced without asking. A save that reports an error
+has failed, even if the new file is in place.
 
 Few seeds find room for five toppings with four cuts, or with three cuts on 8 or 9 marks. Four
 toppings with four cuts can fail too. Few rule out a second answer for one topping with two cuts and
@@ -103,8 +104,7 @@ that the pack's size is the one given to `--pack`, and that each puzzle gets its
 - They end where the drawing starts, so they don't cover the words and pictures that are printed. A
   topping is a circle to them, and so is the cheese. A dot is a point.
 - They know which saves succeeded, but not what went into which file, or which option named it. They
-  don't cover a run that's killed, or a disk that reports a failure after the file has been replaced
-  (see NOTES.md).
+  don't cover a run that's killed, or a disk that reports a failure after the file has been replaced.
 - They say nothing of what's on a pack's page of answers.
 - They look for a bare piece at every 1/12 mm, except in the outermost 1/12 mm of the crust.
 - They share some definitions with the check, so a slip in one would get past both: where the marks

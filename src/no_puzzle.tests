@@ -16,7 +16,7 @@ fn changes_in(message: Str) -> List<Text> {
   changes
 }
 
-// These are the limits that NOTES.md gives.
+// These are the limits that README.md gives.
 fn is_allowed(change: Str, order: Order, hints: Size) -> Bool {
   match change {
     "fewer cuts" => order.cuts > 2 and (order.cuts, hints) != (3, 2)
