@@ -106,8 +106,12 @@ test "the key is saved beside the mat, which shows no cuts" with scenarios {
 
 test "the key never replaces the mat" with scenarios {
   with_tool(() => {
-    expect run_command("--seed 7 -o mat.svg --key ./mat.svg").exit_code == 2
-    expect read_file("mat.svg") == run_command("--seed 7").stdout
+    expect run_command("--seed 6 -o mat.svg --key ./mat.svg") == CommandResult {
+      exit_code: 2,
+      stderr: "pizza-cuts: --key is where the mat goes, so only the mat was written\n",
+    }
+
+    expect read_file("mat.svg") == run_command("--seed 6").stdout
   })
 }
 
@@ -354,7 +358,9 @@ test "a pack that gives up writes and replaces nothing" with scenarios {
 }
 
 test "a pack's keys never replace its mats" with scenarios {
+  old_answers = each(none, some(old_copy))
   with_tool(() => {
+    if old_answers is some(contents) { write_file("answers.svg", contents) }
     expect run_command("--pack 2 --seed 6 -o mats.html --key ./mats.html --answers answers.svg")
       == CommandResult {
         exit_code: 2,
@@ -362,7 +368,7 @@ test "a pack's keys never replace its mats" with scenarios {
       }
 
     expect saved("mats.html") == run_command("--pack 2 --seed 6").stdout
-    expect read_file("answers.svg") is none
+    expect read_file("answers.svg") == old_answers
   })
 }
 
@@ -506,10 +512,13 @@ test "each mat of a pack gets its own key's first cuts, and nothing else changes
 test "fewer cuts aren't suggested when the hint would be all of them" with scenarios {
   set_time_limit(120s)
   with_tool(() => {
-    expect run_command("--seed 46 --marks 8 --hints 2 {five_toppings}") == CommandResult {
-      exit_code: 1,
-      stderr: "pizza-cuts: every layout tried had a piece too thin for its toppings; try fewer toppings or more marks\n",
-    }
+    expect run_command("--seed 46 --marks 8 --hints 2 -o mat.svg {five_toppings}")
+      == CommandResult {
+        exit_code: 1,
+        stderr: "pizza-cuts: every layout tried had a piece too thin for its toppings; try fewer toppings or more marks\n",
+      }
+
+    expect read_file("mat.svg") is none
   })
 }
 
@@ -703,5 +712,17 @@ test "I'm told when new mats are left beside old answers" with scenarios {
       }
 
     expect saved("mats.html") == run_command(order).stdout and saved("answers.svg") == old_copy
+  })
+}
+
+test "old keys are left alone when the mats can't be saved" with scenarios {
+  with_tool(() => {
+    write_file("keys.html", old_copy)
+    expect run_command("--pack 2 --seed 6 -o missing/mats.html --key keys.html") == CommandResult {
+      exit_code: 3,
+      stderr: "pizza-cuts: \"missing/mats.html\": no such file or folder\n",
+    }
+
+    expect saved("keys.html") == old_copy
   })
 }
