@@ -1,16 +1,16 @@
 import cli
 import io
-import ./answers
+import ./batch { Batch }
+import ./endings
 import ./geometry { CutCount, MarkCount }
 import ./key
-import ./lanes { has_wrong_lane, is_giveaway }
+import ./lanes { has_wrong_lane }
 import ./maker { Order }
 import ./mat
 import ./no_puzzle { NoPuzzle }
-import ./outputs { Output, Unfinished, format_named }
-import ./pack { PackSize, TooFewMats }
+import ./pack { Mat, PackSize, TooFewMats }
 import ./pizza { Kind, Share, max_share }
-import ./puzzle { Puzzle }
+import ./saving { Clash, Files, Unfinished }
 import ./seeds
 
 const usual_share: Share = [:pepperoni, :mushroom, :olive]
@@ -36,13 +36,6 @@ data Options {
     "--hints must be less than --cuts, or the mat would show the whole answer"
 
 Options is cli.Cli { toppings as "TOPPING", out as "-o --out" }
-
-// An option that leads to the same file or stream as an earlier output.
-table OneDestination | message: LogLine {
-  key                | "--key is where the mat goes, so only the mat was written"
-  keys               | "--key is where the mats go, so only the mats were written"
-  answers            | "--answers is where the mats or the keys go, so the answers weren't written"
-}
 
 // The mat shows a checked puzzle, and its instructions, legend and footer are that puzzle's.
 claim before mat.svg(order, shown) {
@@ -70,16 +63,14 @@ claim before key.svg(order, puzzle, number) {
     }
 }
 
-// No mat gets around the claims on `run` and `run_pack`.
-claim never uses mat.svg except [run, run_pack]
+// No mat gets around the claims on `run`.
+claim never uses mat.svg except [run]
 
-// Nothing is saved or printed in a way that the claims about saves don't see.
-claim never uses io.save_or_print except [Options.save]
-claim never uses io.write_stdout except [Options.save]
-claim never uses Options.save except [save_sheets, run_pack]
-
-// No pack is warned of.
-claim never uses warn_of_giveaway except [save_sheets]
+// Nothing is saved, printed or warned of in a way that the claims on `save_all` don't see.
+claim never uses io.save_or_print except [Files.save]
+claim never uses io.write_stdout except [Files.save]
+claim never uses Files.save except [saving.save_all]
+claim never uses saving.warn_of_giveaway except [saving.save_all]
 
 fn Options.first_order(self) -> Order {
   Order {
@@ -90,37 +81,12 @@ fn Options.first_order(self) -> Order {
   }
 }
 
-fn Options.file(self, output: Output) -> read cli.File? {
-  match output {
-    :mats => @out
-    :keys => @key
-    :answers => @answers
-  }
-}
-
-// Says which option is the first whose name would have a browser misread its file, if there is one.
-fn Options.ending_problem(self) -> LogLine? {
-  for output in Output.all {
-    file = @file(output) else continue
-    format = output.format(is_pack: @pack is not none)
-    if format_named(file.text()) is some(named) and named != format {
-      return "{output.option} is saved as {format.title}, so end its name in {format.ending}"
-    }
-  }
-
-  none
-}
-
-spec fn is_written(wanted: Output) -> Bool { Options.save(output: wanted) returned _ }
-
-spec fn is_missing(options: Options, output: Output) -> Bool {
-  options.file(output) is not none and not is_written(output)
-}
+fn Options.files(self) -> Files { Files { out: @out, key: @key, answers: @answers } }
 
 fn run(options: Options, first: Order) {
-  // A mat whose seed the command chose is never a giveaway.
+  // A mat whose seed the command chose is never a giveaway, and nor is a mat in a pack.
   claim before mat.svg(_, shown) {
-    if options.seed is none {
+    if options.seed is none or options.pack is not none {
       any maker.make(_) returned made { shown == made.pizza and has_wrong_lane(made) }
     }
   }
@@ -128,146 +94,37 @@ fn run(options: Options, first: Order) {
   // A mat's hint has as many cuts as were asked for.
   claim before mat.svg(_, _, _, given) { given.size == (options.hints else 0) }
 
-  (order, puzzle) = if options.seed is none {
-    seeds.choose(first, :short, tried => maker.make(tried))
+  // The claims on `save_all` are about the files that were asked for, and it's never skipped.
+  claim before saving.save_all(files) {
+    identical(files, Files { out: options.out, key: options.key, answers: options.answers })
+  }
+
+  claim if succeeds { saving.save_all returned _ }
+
+  batch: Batch = if options.pack is some(size) {
+    :pack(pack.make(first, size))
+  } else if options.seed is none {
+    (order, puzzle) = seeds.choose(first, :short, tried => maker.make(tried))
+    :single(Mat { order, puzzle })
   } else {
-    (copy first, maker.make(first))
+    :single(Mat { order: first, puzzle: maker.make(first) })
   }
 
-  save_sheets(options, order, puzzle)
-}
-
-fn save_sheets(options: Options, order: Order, puzzle: Puzzle) {
-  // A giveaway is never written without its warning, whatever fails afterward.
-  claim after Options.save(_, output) returned _ {
-    output != :mats or has_wrong_lane(puzzle) or warn_of_giveaway called
-  }
-
-  // Only a giveaway that has been written gets the warning.
-  claim before warn_of_giveaway() { is_written(:mats) and not has_wrong_lane(puzzle) }
-
-  // Success means that every file was written. A save's failure is only passed on by itself if the
-  // mats weren't, since older files may not match new mats.
-  claim if succeeds { is_written(:mats) and not is_missing(options, :keys) }
-  claim if fails io.Error(_) { not is_written(:mats) }
-  claim if fails Unfinished(stop) {
-    is_written(:mats) and stop.unwritten.has(:keys) == is_missing(options, :keys)
-  }
-
-  hint = puzzle.hint(options.hints else 0)
-
-  // Saving the mat makes a new file. So it can join two names that led nowhere, or part its own
-  // name from a standard output that's still on the old file. A name that can't be looked up,
-  // for whatever reason, is reported the second time, so that it doesn't hold up the mat.
-  had_one_destination = options.has_one_destination() catch _ { false }
-  options.save(:mats, mat.svg(order, puzzle.pizza, hint: hint))
-  if is_giveaway(puzzle) { warn_of_giveaway() }
-
-  {
-    if had_one_destination or options.has_one_destination() { fail OneDestination.key }
-    if options.key is not none { options.save(:keys, key.svg(order, puzzle)) }
-  } catch io.Error(cause) {
-    fail Unfinished { cause, unwritten: options.asked_for([:keys]) }
-  }
-}
-
-fn warn_of_giveaway() {
-  Log.line(
-    "pizza-cuts: this mat is a giveaway, as its only lanes are the answer's; try another seed"
-  )
-}
-
-fn run_pack(options: Options, first: Order, size: PackSize) {
-  // No mat in a pack is a giveaway.
-  claim before mat.svg(_, shown) {
-    any maker.make(_) returned made { shown == made.pizza and has_wrong_lane(made) }
-  }
-
-  // A mat's hint has as many cuts as were asked for.
-  claim before mat.svg(_, _, _, given) { given.size == (options.hints else 0) }
-
-  // Success means that every file was written. A save's failure is only passed on by itself if the
-  // mats weren't, since older files may not match new mats.
-  claim if succeeds {
-    is_written(:mats) and not is_missing(options, :keys) and not is_missing(options, :answers)
-  }
-
-  claim if fails io.Error(_) { not is_written(:mats) }
-  claim if fails Unfinished(stop) {
-    is_written(:mats)
-      and stop.unwritten.has(:keys) == is_missing(options, :keys)
-      and stop.unwritten.has(:answers) == is_missing(options, :answers)
-  }
-
-  chosen = pack.make(first, size)
-
-  // As in `run`, names are compared both before and after the saves that could change them.
-  had_one_destination = options.has_one_destination() catch _ { false }
-  had_answers_clash = options.has_answers_clash() catch _ { false }
-  options.save(:mats, chosen.mats_html(options.hints else 0))
-
-  {
-    if had_one_destination or options.has_one_destination() { fail OneDestination.keys }
-    if options.key is not none { options.save(:keys, chosen.keys_html()) }
-  } catch io.Error(cause) {
-    fail Unfinished { cause, unwritten: options.asked_for([:keys, :answers]) }
-  }
-
-  {
-    if had_answers_clash or options.has_answers_clash() { fail OneDestination.answers }
-    if options.answers is not none { options.save(:answers, answers.svg(chosen)) }
-  } catch io.Error(cause) {
-    fail Unfinished { cause, unwritten: options.asked_for([:answers]) }
-  }
-}
-
-fn Options.asked_for(self, among: [Output]) -> List<Output> {
-  among.filter(output => @file(output) is not none)
-}
-
-// Saves to the output's file, or prints if it has none.
-fn Options.save(self, output: Output, contents: Str) {
-  // Where `save_or_print` prints, a closed pipe ends the program in silence. That won't do once
-  // there are new mats.
-  if output != :mats and @file(output)?.path() is some(path) and is_piped_stdout(path) {
-    io.write_stdout(contents)
-  } else {
-    io.save_or_print(@file(output)?.path(), add => add(contents))
-  }
-}
-
-fn is_piped_stdout(path: Path) -> Bool {
-  io.stat(path)?.kind is some(:pipe | :socket) and io.is_same_file(path, "/dev/stdout")
-}
-
-// Whether the mat and the key are both sent to one file or stream that exists now.
-fn Options.has_one_destination(self) -> Bool {
-  key_path = @key?.path() else return false
-  io.is_same_file(@out?.path() else "/dev/stdout", key_path)
-}
-
-// Whether the answers are sent to a file or stream that exists now, and that the mats or the keys
-// are sent to as well.
-fn Options.has_answers_clash(self) -> Bool {
-  answers_path = @answers?.path() else return false
-  io.is_same_file(@out?.path() else "/dev/stdout", answers_path)
-    or (@key?.path() is some(key_path) and io.is_same_file(key_path, answers_path))
+  saving.save_all(options.files(), batch, options.hints else 0)
 }
 
 fn main() -> u8 {
   options = cli.read<Options>("pizza-cuts") catch e { return cli.report(e) }
-  if options.ending_problem() is some(problem) {
+  if endings.problem(options.files(), is_pack: options.pack is not none) is some(problem) {
     return cli.report(cli.invalid("pizza-cuts", problem))
   }
 
   order = options.first_order()
-  {
-    if options.pack is some(size) { run_pack(options, order, size) } else { run(options, order) }
-  } catch e {
+  run(options, order) catch e {
     return match e {
       NoPuzzle(reason) => io.report(1, "pizza-cuts: {reason.message(order, options.hints else 0)}")
       TooFewMats(reason) => io.report(1, "pizza-cuts: {reason.message()}")
-      OneDestination(reason) => io.report(2, "pizza-cuts: {reason.message}")
+      Clash(reason) => io.report(2, "pizza-cuts: {reason.message}")
       io.Error(reason) => io.report(3, "pizza-cuts: {reason}")
       Unfinished(stop) => {
         Log.line("pizza-cuts: {stop.cause}")
