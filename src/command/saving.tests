@@ -2,13 +2,11 @@
 // scripts in test/ try the cases that need a real standard output.
 import file_details
 import server/scenarios { CommandResult, main_host, read_file, run_command, write_file }
-import ../main { not_written, quick_order, saved, with_tool }
+import ../main { has_file, not_written, quick_order, saved, with_tool }
 
 with scenarios
 
 const old_copy = "old\n"
-
-fn long_name() -> Text { "k".repeat(300) }
 
 type Obstacle =
   | missing_folder
@@ -29,7 +27,7 @@ fn Obstacle.set_up(self) -> Text {
     :file_as_folder => "folder/file/inside"
     :locked_folder => "locked/inside"
     :folder_as_file => "folder"
-    :long_name => long_name()
+    :long_name => "k".repeat(300)
     :link_to_itself => "loop"
     :looping_folder => "loop/inside"
   }
@@ -103,42 +101,11 @@ test "whatever stops a save, earlier files are new, and the rest are untouched a
       expect made.stderr.cut('\n').1 == not_written(options[blocked..].join(", "))
     }
 
+    expect not has_file(bad_name)
     for index in 0..blocked { expect read_file("file{index}") == saved("plain{index}") }
     for index in blocked + 1..options.size {
       expect read_file("file{index}") == if has_old_copies { some(old_copy) } else { none }
     }
-  })
-}
-
-test "a pack stops at the first file that can't be saved, and keeps those before it" {
-  (blocked, bad_path) = (each(0..3), each("file/inside", "locked/inside"))
-  with_tool(() => {
-    write_file("file", "")
-    main_host().edit_disk(disk => { disk.denied = ["locked", "locked/inside"] })
-    var paths: List<Text> = ["mats.html", "keys.html", "answers.svg"]
-    paths[blocked] = bad_path
-    expect run_command(
-      "--pack 2 --seed 6 -o {paths[0]} --key {paths[1]} --answers {paths[2]}"
-    ).exit_code == 3
-    for index, path in paths { expect (read_file(path) is not none) == (index < blocked) }
-  })
-}
-
-test "a key's name that's too long doesn't hold up the mat" {
-  with_tool(() => {
-    write_file("mat.svg", old_copy)
-    expect run_command("--seed 6 -o mat.svg --key {long_name()}").exit_code == 3
-    expect saved("mat.svg") == run_command("--seed 6").stdout
-  })
-}
-
-test "an answers' name that's too long doesn't hold up the mats or the keys" {
-  with_tool(() => {
-    for path in ["mats.html", "keys.html"] { write_file(path, old_copy) }
-    made = run_command("--pack 2 --seed 6 -o mats.html --key keys.html --answers {long_name()}")
-    expect made.exit_code == 3 and made.stdout == ""
-    expect saved("mats.html") == run_command("--pack 2 --seed 6 --key later.html").stdout
-    expect saved("keys.html") == saved("later.html")
   })
 }
 
