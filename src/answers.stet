@@ -1,6 +1,7 @@
 // The sheet for the till: a line for each mat of a pack, with its seed and its cuts.
 import markup
-import ./pack { Mat, Pack }
+import ./maker { Mat }
+import ./pack { Pack }
 import ./sheet
 
 // Three columns hold the largest pack. The longest line fits one even in a font as wide as DejaVu

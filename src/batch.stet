@@ -2,8 +2,9 @@
 import ./answers
 import ./key
 import ./lanes
+import ./maker { Mat }
 import ./mat
-import ./pack { Mat, Pack }
+import ./pack { Pack }
 
 pub type Batch = single(Mat) | pack(Pack)
 

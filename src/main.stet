@@ -5,10 +5,10 @@ import ./endings
 import ./geometry { CutCount, MarkCount }
 import ./key
 import ./lanes { has_wrong_lane }
-import ./maker { Order }
+import ./maker { Mat, Order }
 import ./mat
 import ./no_puzzle { NoPuzzle }
-import ./pack { Mat, PackSize, TooFewMats }
+import ./pack { PackSize, TooFewMats }
 import ./pizza { Kind, Share, max_share }
 import ./saving { Clash, Files, Unfinished }
 import ./seeds
@@ -104,8 +104,7 @@ fn run(options: Options, first: Order) {
   batch: Batch = if options.pack is some(size) {
     :pack(pack.make(first, size))
   } else if options.seed is none {
-    (order, puzzle) = seeds.choose(first, :short, tried => maker.make(tried))
-    :single(Mat { order, puzzle })
+    :single(seeds.choose(first, :short, [], tried => maker.make(tried)))
   } else {
     :single(Mat { order: first, puzzle: maker.make(first) })
   }

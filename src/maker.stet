@@ -30,6 +30,9 @@ pub spec fn Order.is_met_by(self, pizza: Pizza, answer: [Cut]) -> Bool {
   pizza.share == @share and pizza.marks == marks_around(@marks) and answer.size == @cuts
 }
 
+// A puzzle, and the order that it was made from.
+pub data Mat { order: Order, puzzle: Puzzle }
+
 pub fn make(order: Order) -> Puzzle {
   claim if succeeds { order.is_met_by(result.pizza, result.answer) }
 

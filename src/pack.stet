@@ -4,16 +4,13 @@
 // over, or to what a giveaway is, breaks that. See test/printed_packs.sh.
 import ./key
 import ./lanes { has_wrong_lane }
-import ./maker { Order }
+import ./maker { Mat, Order }
 import ./mat
-import ./puzzle { Puzzle, same_cuts }
+import ./puzzle { same_cuts }
 import ./seeds
 import ./sheet
 
 pub type PackSize = Int where 1 <= it <= 100
-
-// A puzzle, and the order that it was made from.
-pub data Mat { order: Order, puzzle: Puzzle }
 
 pub type Pack { pub readonly mats: List<Mat> }
   // No mat is a giveaway.
@@ -45,17 +42,17 @@ pub fn make(start: Order, size: PackSize) -> Pack {
     every kept in result.mats { was_made_for(start, kept) }
   }
 
-  (first, first_puzzle) = seeds.choose(start, :full, tried => maker.make(tried))
-  var mats: List<Mat> = [Mat { order: first, puzzle: first_puzzle }]
+  var mats = List<Mat>()
   while mats.size < size {
     // Each order is the previous one with another seed, so none drifts from `start`.
     invariant every kept in mats { was_made_for(start, kept) }
 
-    previous = mats[mats.size - 1].order
-    taken = mats.map(kept => kept.puzzle.answer)
-    (order, puzzle) = seeds.choose_next(previous, taken, tried => maker.make(tried))
-      else fail TooFewMats { found: mats.size, wanted: size, first_seed: first.seed }
-    mats.push(Mat { order, puzzle })
+    next = seeds.choose(start, :full, mats, tried => maker.make(tried)) catch reason {
+      first = mats.first() else fail reason
+      fail TooFewMats { found: mats.size, wanted: size, first_seed: first.order.seed }
+    }
+
+    mats.push(next)
   }
 
   Pack { mats }

@@ -7,20 +7,37 @@ const crowded = Order {
   share: [:pepperoni, :mushroom, :olive, :pepper, :basil],
 }
 
+type Wanted = single | next_in_pack
+
 // Real seeds almost never give 20 giveaways in a row, so here a script says what each try gives: a
-// (g)iveaway, a (f)air puzzle, pieces too (t)hin or a (s)econd answer. Returns how many seeds were
-// tried, and why none was kept.
-fn play(script: Str) -> (Int, NoPuzzle?) {
+// (g)iveaway, a (f)air puzzle, a (r)epeat of the pack's answer, pieces too (t)hin or a (s)econd
+// answer. Returns how many seeds were tried, and why none was kept.
+fn play(wanted: Wanted, script: Str) -> (Int, NoPuzzle?) {
   giveaway = maker.make(Order { ..crowded, seed: 2 })
   fair = maker.make(Order { ..crowded, seed: 0 })
+  repeat = maker.make(Order { ..crowded, marks: 12, share: [:olive, :basil] })
+  expect not is_giveaway(repeat)
+
+  // It's the same answer, whatever order its cuts are in.
+  reversed = Puzzle.checked(repeat.pizza, repeat.answer.reversed()) else panic("it's still solved")
+  (range, earlier): (SeedRange, List<Mat>) = match wanted {
+    :single => (:short, [])
+    :next_in_pack => (:full, [Mat { order: crowded, puzzle: reversed }])
+  }
+
   var tried = List<Order>()
-  (kept, puzzle) = choose(crowded, :short, order => {
-    expect not tried.has(order) and order.seed < 1_000_000
-    expect order == Order { ..crowded, seed: order.seed }
+  kept = choose(crowded, range, earlier, order => {
+    seed = match wanted {
+      :single => (999_990 + tried.size) % 1_000_000
+      :next_in_pack => 999_991 + tried.size
+    }
+
+    expect order == Order { ..crowded, seed: u32(seed) }
     tried.push(order)
     match script[tried.size - 1] {
       'g' => giveaway
       'f' => fair
+      'r' => repeat
       't' => fail NoPuzzle.pieces_too_thin
       's' => fail NoPuzzle.too_many_answers
       else => panic("an unknown letter")
@@ -29,83 +46,54 @@ fn play(script: Str) -> (Int, NoPuzzle?) {
     return (tried.size, reason)
   }
 
-  expect kept == tried.last() and puzzle == fair
+  expect kept.order == tried.last() and kept.puzzle == fair
   (tried.size, none)
 }
 
 test play {
-  "ff"                    => (1, none)
-  "gtsff"                 => (4, none)
+  :single, "ff"                                        => (1, none)
+  :single, "gtsff"                                     => (4, none)
 
   // The fifth seed with no puzzle is the last, whether or not the five came in a row.
-  "tstsf"                 => (5, none)
-  "ttttsf"                => (5, :too_many_answers)
-  "sssstf"                => (5, :pieces_too_thin)
-  "gtttttf"               => (6, :only_giveaways)
-  "tgsgtgsgtf"            => (9, :only_giveaways)
+  :single, "tstsf"                                     => (5, none)
+  :single, "ttttsf"                                    => (5, :too_many_answers)
+  :single, "sssstf"                                    => (5, :pieces_too_thin)
+  :single, "gtttttf"                                   => (6, :only_giveaways)
+  :single, "tgsgtgsgtf"                                => (9, :only_giveaways)
 
   // So is the twentieth seed, counting those with no puzzle.
-  "gggggggggggggggggggf"  => (20, none)
-  "ttttgggggggggggggggf"  => (20, none)
-  "ggggggggggggggggggggf" => (20, :only_giveaways)
-  "ggggggggggggggggttttf" => (20, :only_giveaways)
+  :single, "gggggggggggggggggggf"                      => (20, none)
+  :single, "ttttgggggggggggggggf"                      => (20, none)
+  :single, "ggggggggggggggggggggf"                     => (20, :only_giveaways)
+  :single, "ggggggggggggggggttttf"                     => (20, :only_giveaways)
+
+  :next_in_pack, "ff"                                  => (1, none)
+  :next_in_pack, "grtsff"                              => (5, none)
+
+  // The twentieth seed with no puzzle is the last, whether or not they came in a row.
+  :next_in_pack, "t".repeat(19) + "f"                  => (20, none)
+  :next_in_pack, "ts".repeat(10) + "f"                 => (20, some(_))
+  :next_in_pack, "gtrs".repeat(10) + "f"               => (40, some(_))
+
+  // So is the hundredth seed, counting those with no puzzle.
+  :next_in_pack, "r".repeat(99) + "f"                  => (100, none)
+  :next_in_pack, "gr".repeat(50) + "f"                 => (100, some(_))
+  :next_in_pack, "t".repeat(19) + "r".repeat(80) + "f" => (100, none)
+  :next_in_pack, "t".repeat(19) + "r".repeat(81) + "f" => (100, some(_))
 }
 
 // Returns the seed that's kept, if the first one tried gives no puzzle.
 fn second_seed(seed: u32, range: SeedRange) -> u32 {
-  (kept, _) = choose(Order { ..crowded, seed }, range, order => {
+  kept = choose(Order { ..crowded, seed }, range, [], order => {
     if order.seed == seed { fail NoPuzzle.pieces_too_thin }
     maker.make(Order { ..crowded, seed: 0 })
   })
 
-  kept.seed
+  kept.order.seed
 }
 
 test second_seed {
   999_999, :short      => 0
   999_999, :full       => 1_000_000
   4_294_967_295, :full => 0
-}
-
-// Plays a script for a pack's next mat, where a try may also (r)epeat an answer. Returns how many
-// seeds were tried, and whether the last was kept.
-fn play_next(script: Str) -> (Int, Bool) {
-  giveaway = maker.make(Order { ..crowded, seed: 2 })
-  fair = maker.make(Order { ..crowded, seed: 0 })
-  repeat = maker.make(Order { ..crowded, marks: 12, share: [:olive, :basil] })
-  expect not is_giveaway(repeat)
-
-  var tries = 0
-  chosen = choose_next(crowded, [repeat.answer.reversed()], order => {
-    tries += 1
-    expect order == Order { ..crowded, seed: crowded.seed + u32(tries) }
-    match script[tries - 1] {
-      'g' => giveaway
-      'f' => fair
-      'r' => repeat
-      't' => fail NoPuzzle.pieces_too_thin
-      's' => fail NoPuzzle.too_many_answers
-      else => panic("an unknown letter")
-    }
-  })
-
-  (kept, puzzle) = chosen else return (tries, false)
-  expect kept.seed == crowded.seed + u32(tries) and puzzle == fair
-  (tries, true)
-}
-
-test play_next {
-  "ff"                                  => (1, true)
-  "grtsff"                              => (5, true)
-
-  // The twentieth seed with no puzzle is the last, whether or not they came in a row.
-  "t".repeat(19) + "f"                  => (20, true)
-  "ts".repeat(10) + "f"                 => (20, false)
-  "gtrs".repeat(10) + "f"               => (40, false)
-
-  // So is the hundredth seed, counting those with no puzzle.
-  "r".repeat(99) + "f"                  => (100, true)
-  "gr".repeat(50) + "f"                 => (100, false)
-  "t".repeat(19) + "r".repeat(80) + "f" => (100, true)
-  "t".repeat(19) + "r".repeat(81) + "f" => (100, false)
 }
