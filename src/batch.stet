@@ -1,5 +1,6 @@
 // What one run of the command makes, which is a single mat or a pack, and its files' contents.
 import ./answers
+import ./hints { HintCount, hinted_cuts }
 import ./key
 import ./lanes
 import ./maker { Mat }
@@ -15,9 +16,9 @@ pub fn Batch.is_giveaway(self) -> Bool {
   }
 }
 
-pub fn Batch.draw_mats(self, hints: Size) -> Text {
+pub fn Batch.draw_mats(self, hints: HintCount?) -> Text {
   match self {
-    :single(made) => mat.svg(made.order, made.puzzle.pizza, hint: made.puzzle.hint(hints))
+    :single(made) => mat.svg(made.order, made.puzzle.pizza, hint: hinted_cuts(made.puzzle, hints))
     :pack(chosen) => chosen.mats_html(hints)
   }
 }

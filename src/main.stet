@@ -3,6 +3,7 @@ import io
 import ./batch { Batch }
 import ./endings
 import ./geometry { CutCount, MarkCount }
+import ./hints { HintCount, leaves_a_cut }
 import ./key
 import ./lanes { has_wrong_lane }
 import ./maker { Mat, Order }
@@ -14,8 +15,6 @@ import ./saving { Clash, Files, Unfinished }
 import ./seeds
 
 const usual_share: Share = [:pepperoni, :mushroom, :olive]
-
-type HintCount = Int where 1 <= it <= 2
 
 // Makes a place mat puzzle, as SVG: a few straight cuts must leave the same toppings on every piece
 // of a pizza.
@@ -32,7 +31,7 @@ data Options {
 }
   where toppings.size <= max_share, "a piece can have at most 5 toppings",
     answers is none or pack is not none, "--answers needs --pack",
-    (hints else 0) < cuts,
+    leaves_a_cut(hints, cuts),
     "--hints must be less than --cuts, or the mat would show the whole answer"
 
 Options is cli.Cli { toppings as "TOPPING", out as "-o --out" }
@@ -109,7 +108,7 @@ fn run(options: Options, first: Order) {
     :single(Mat { order: first, puzzle: maker.make(first) })
   }
 
-  saving.save_all(options.files(), batch, options.hints else 0)
+  saving.save_all(options.files(), batch, options.hints)
 }
 
 fn main() -> u8 {
@@ -121,7 +120,7 @@ fn main() -> u8 {
   order = options.first_order()
   run(options, order) catch e {
     return match e {
-      NoPuzzle(reason) => io.report(1, "pizza-cuts: {reason.message(order, options.hints else 0)}")
+      NoPuzzle(reason) => io.report(1, "pizza-cuts: {reason.message(order, options.hints)}")
       TooFewMats(reason) => io.report(1, "pizza-cuts: {reason.message()}")
       Clash(reason) => io.report(2, "pizza-cuts: {reason.message}")
       io.Error(reason) => io.report(3, "pizza-cuts: {reason}")

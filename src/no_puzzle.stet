@@ -1,6 +1,7 @@
 // Why an order gave no puzzle, and what to change in it.
 import system
 import ./geometry { CutCount, MarkCount }
+import ./hints { HintCount, leaves_a_cut }
 import ./maker { Order }
 import ./pizza { max_share }
 
@@ -13,7 +14,7 @@ pub table NoPuzzle | problem: LogLine {
 type Quantity = cuts | marks | toppings
 
 // Says what went wrong, and suggests the changes that would help, if the limits allow them.
-pub fn NoPuzzle.message(self, order: Order, hints: Size) -> LogLine {
+pub fn NoPuzzle.message(self, order: Order, hints: HintCount?) -> LogLine {
   (to_lower, to_raise): (List<Quantity>, List<Quantity>) = match self {
     :pieces_too_thin => ([:cuts, :toppings], [:marks])
     :too_many_answers => ([:marks], [:toppings])
@@ -31,9 +32,9 @@ pub fn NoPuzzle.message(self, order: Order, hints: Size) -> LogLine {
   }
 }
 
-fn can_change(order: Order, hints: Size, quantity: Quantity, step: Int) -> Bool {
+fn can_change(order: Order, hints: HintCount?, quantity: Quantity, step: Int) -> Bool {
   match quantity {
-    :cuts => CutCount.of(order.cuts + step) is some(cuts) and hints < cuts
+    :cuts => CutCount.of(order.cuts + step) is some(cuts) and leaves_a_cut(hints, cuts)
     :marks => MarkCount.of(order.marks + step) is not none
     :toppings => 1 <= order.share.size + step <= max_share
   }

@@ -17,9 +17,9 @@ fn changes_in(message: Str) -> List<Text> {
 }
 
 // These are the limits that README.md gives.
-fn is_allowed(change: Str, order: Order, hints: Size) -> Bool {
+fn is_allowed(change: Str, order: Order, hints: HintCount?) -> Bool {
   match change {
-    "fewer cuts" => order.cuts > 2 and (order.cuts, hints) != (3, 2)
+    "fewer cuts" => order.cuts > 2 and not (order.cuts == 3 and hints == 2)
     "fewer marks" => order.marks > 6
     "more marks" => order.marks < 24
     "fewer toppings" => order.share.size > 1
@@ -37,7 +37,7 @@ fn helpful_changes(reason: NoPuzzle) -> List<Text> {
 }
 
 test "every message suggests just the helpful changes that the limits allow" {
-  (reason, hints) = (each(NoPuzzle.all), each(0..=2))
+  (reason, hints) = (each(NoPuzzle.all), each(none, some(1), some(2)))
   for cuts in 2..=4 {
     for marks in 6..=24 {
       for toppings in 1..=5 {
@@ -51,7 +51,7 @@ test "every message suggests just the helpful changes that the limits allow" {
 
 fn advice(reason: NoPuzzle, cuts: CutCount, marks: MarkCount, toppings: Size) -> Text? {
   order = Order { seed: 1, cuts, marks, share: List.filled(toppings, Kind.olive) }
-  reason.message(order, hints: 0).unquoted().cut_text("; ").1
+  reason.message(order, hints: none).unquoted().cut_text("; ").1
 }
 
 test advice {

@@ -2,6 +2,7 @@
 //
 // Printed packs rely on the same seeds being kept for good. A change to which seeds are passed
 // over, or to what a giveaway is, breaks that. See test/printed_packs.sh.
+import ./hints { HintCount, hinted_cuts }
 import ./key
 import ./lanes { has_wrong_lane }
 import ./maker { Mat, Order }
@@ -58,14 +59,16 @@ pub fn make(start: Order, size: PackSize) -> Pack {
   Pack { mats }
 }
 
-pub fn Pack.mats_html(self, hints: Size) -> Text {
+pub fn Pack.mats_html(self, hints: HintCount?) -> Text {
   var sheets = List<Text>()
   for index, kept in @mats {
+    // main.stet claims that a key shows the same pizza as the mat with its number. That proof needs
+    // to know that each mat was drawn, and under which number.
     invariant every earlier in 0..index {
       mat.svg(@mats[earlier].order, @mats[earlier].puzzle.pizza, earlier + 1) returned _
     }
 
-    sheets.push(mat.svg(kept.order, kept.puzzle.pizza, index + 1, kept.puzzle.hint(hints)))
+    sheets.push(mat.svg(kept.order, kept.puzzle.pizza, index + 1, hinted_cuts(kept.puzzle, hints)))
   }
 
   sheet.html(sheets)

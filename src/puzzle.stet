@@ -62,9 +62,6 @@ pub fn Puzzle.checked(take pizza: Pizza, take answer: List<Cut>) -> Puzzle? {
   Puzzle { pizza, answer }
 }
 
-// The answer's first cuts, in the order that the key lists them.
-pub fn Puzzle.hint(self, cut_count: Size) -> [Cut] { @answer[..cut_count] }
-
 fn has_repeat(cuts: [Cut]) -> Bool {
   claim result == not cuts.all_distinct(cut => cut)
 

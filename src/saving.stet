@@ -4,6 +4,7 @@ import cli
 import io
 import system
 import ./batch { Batch }
+import ./hints { HintCount }
 import ./lanes { has_wrong_lane }
 
 // These are in the order that they're written.
@@ -49,7 +50,7 @@ spec fn needs_warning(batch: Batch) -> Bool {
   batch is :single(made) and not has_wrong_lane(made.puzzle)
 }
 
-pub fn save_all(files: Files, batch: Batch, hints: Size) {
+pub fn save_all(files: Files, batch: Batch, hints: HintCount?) {
   // A giveaway is never written without its warning, whatever fails afterward.
   claim after Files.save(_, output) returned _ {
     output != :mats or not needs_warning(batch) or warn_of_giveaway called
@@ -90,7 +91,7 @@ pub fn save_all(files: Files, batch: Batch, hints: Size) {
   }
 }
 
-fn contents(output: Output, batch: Batch, hints: Size) -> Text {
+fn contents(output: Output, batch: Batch, hints: HintCount?) -> Text {
   match output {
     :mats => batch.draw_mats(hints)
     :keys => batch.draw_keys()
