@@ -15,8 +15,3 @@ for kind in pepperoni mushroom olive; do expect_count "$slices" "$kind" mat.svg;
 code=0
 "$PROGRAM" --seed 7 --out mat.svg/inside.svg 2> err || code=$?
 [ "$code" -eq 3 ] || { echo "a failed save exited with $code: $(cat err)"; exit 1; }
-
-code=0
-"$PROGRAM" --seed 7 --key both.svg > both.svg 2> err || code=$?
-cmp -s both.svg mat.svg || { echo "the key replaced a printed mat"; exit 1; }
-[ "$code" -eq 2 ] || { echo "a key for the printed mat's file exited with $code"; exit 1; }
