@@ -40,8 +40,9 @@ proof fn pythagoras(x: Int, y: Int, across: Int, down: Int, sideways: Int) {
   require sideways == y * across - x * down
   claim sideways * sideways <= (across * across + down * down) * (x * x + y * y)
 
-  // The step's parts across the cut and along it are the two short sides of a right triangle.
   along = x * across + y * down
+
+  // The step's parts across the cut and along it are the two short sides of a right triangle.
   prove sideways * sideways + along * along == (across * across + down * down) * (x * x + y * y)
   square_is_not_negative(along)
 }
