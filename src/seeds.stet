@@ -33,6 +33,9 @@ pub inline fn choose(
   make: fn(Order) -> Puzzle fails NoPuzzle,
 ) -> Mat {
   claim if succeeds { has_wrong_lane(result.puzzle) }
+  claim if succeeds {
+    every kept in earlier { not same_cuts(kept.puzzle.answer, result.puzzle.answer) }
+  }
 
   (first, limits) = match earlier.last() {
     none => (copy start, Limits.first_mat)
